@@ -1,0 +1,73 @@
+// Points and beams, and what a flip does to them.
+//
+// Everything is a whole number, so that a flip loses nothing and a crossing is found exactly.
+
+// 120 divides by 3, 4 and 5, so beams that start on whole pixels cross on whole steps.
+pub const units_per_pixel = 120
+
+// x runs right and y runs up the page. A greater depth is farther from the player.
+pub data Point { x: Int, y: Int, depth: Int }
+
+pub fn Point.from_pixels(x: Int, y: Int, depth: Int = 0) -> Point {
+  Point { x: x * units_per_pixel, y: y * units_per_pixel, depth: depth * units_per_pixel }
+}
+
+// Whether the two are drawn at the same place, however far apart they are in depth.
+pub fn Point.overlaps(self, other: Point) -> Bool { @x == other.x and @y == other.y }
+
+pub fn Point.flipped(self) -> Point {
+  claim result.x == @x and result.y == @y and result.depth == -@depth
+
+  Point { ..self, depth: -@depth }
+}
+
+// The three kinds of edge that a cube has. A step along any of them is 5 units long on the page.
+pub table Axis | dx: Int | dy: Int | steps: Int {
+  rail         | 5       | 0       | 3840
+  post         | 0       | 5       | 3840
+  ramp         | 4       | 3       | 1920
+}
+
+// One edge of a cube. `tilt` is the depth that it gains with each step from its start.
+pub data Beam { start: Point, axis: Axis, tilt: Int = 0 }
+
+pub fn Beam.at(self, step: Int) -> Point {
+  Point {
+    x: @start.x + @axis.dx * step,
+    y: @start.y + @axis.dy * step,
+    depth: @start.depth + @tilt * step,
+  }
+}
+
+pub fn Beam.end(self) -> Point { @at(@axis.steps) }
+
+pub fn Beam.has_step(self, step: Int) -> Bool { 0 <= step <= @axis.steps }
+
+pub fn Beam.has_corner(self, corner: Point) -> Bool { @start == corner or @end() == corner }
+
+// Downhill is toward the player. This is 1 if that's the beam's end, -1 if it's the start, and 0 if
+// the beam is level.
+pub fn Beam.downhill(self) -> Int {
+  claim (result == 1) == (@end().depth < @start.depth)
+  claim (result == -1) == (@end().depth > @start.depth)
+
+  -@tilt.sign()
+}
+
+pub fn Beam.flipped(self) -> Beam { Beam { start: @start.flipped(), axis: @axis, tilt: -@tilt } }
+
+pub proof fn a_flip_moves_no_line(beam: Beam, step: Int) {
+  claim beam.flipped().has_step(step) == beam.has_step(step)
+  claim beam.flipped().at(step).x == beam.at(step).x
+  claim beam.flipped().at(step).y == beam.at(step).y
+}
+
+pub proof fn a_flip_swaps_near_and_far(beam: Beam, step: Int) {
+  claim beam.flipped().at(step).depth == -beam.at(step).depth
+  claim beam.flipped().downhill() == -beam.downhill()
+}
+
+pub proof fn a_flip_keeps_corners(a: Beam, b: Beam) {
+  claim a.flipped().has_corner(b.flipped().start) == a.has_corner(b.start)
+  claim a.flipped().has_corner(b.flipped().end()) == a.has_corner(b.end())
+}
