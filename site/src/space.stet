@@ -21,6 +21,13 @@ pub fn Point.flipped(self) -> Point {
   Point { ..self, depth: -@depth }
 }
 
+// The two ways to see a drawing of a wire cube. Every level starts out as seen from above.
+pub type Reading = from_above | from_below
+
+pub fn Reading.other(self) -> Reading {
+  if self == :from_above { :from_below } else { :from_above }
+}
+
 // The three kinds of edge that a cube has. A step along any of them is 5 units long on the page.
 pub table Axis | dx: Int | dy: Int | steps: Int {
   rail         | 5       | 0       | 3840

@@ -1,0 +1,54 @@
+import ./block { Block }
+
+const pair = Block { x: 0, y: 0, layer: 1, wide: 2 }
+const right = Steering { x: 1 }
+const left = Steering { x: -1 }
+
+const course = Level {
+  name: "Test",
+  blocks: [pair],
+  start: pair.corner(0, 0, 0),
+  exit: pair.corner(2, 0, 0),
+  sparks: [Point.from_pixels(150, 20), Point.from_pixels(150, 120)],
+}
+
+fn Attempt.hold(edit self, ticks: Int, push: Steering) -> List<Happening> {
+  var happenings = List<Happening>()
+  for _ in 0..ticks {
+    if @tick(push) is some(happening) { happenings.push(happening) }
+  }
+
+  happenings
+}
+
+test "the clock waits for the first move" {
+  var attempt = Attempt(course)
+  expect attempt.hold(50, Steering {}) == [] and attempt.ticks == 0
+  attempt.ask_to_jump()
+  expect attempt.hold(5, Steering {}) == [:jumped] and attempt.ticks == 5
+}
+
+test "the runner finds the spark on the way, and everything stops at the exit" {
+  var attempt = Attempt(course)
+  expect attempt.hold(600, right) == [:found_spark, :finished]
+  expect attempt.sparks_left == [Point.from_pixels(150, 120)]
+
+  // It takes 15 ticks to speed up over 20 pixels, and 96 for the other 240.
+  expect attempt.ticks == 111
+}
+
+test "a fall goes back to the rail, at the depth that it has by then" {
+  var attempt = Attempt(course)
+  _ = attempt.hold(40, left)
+  attempt.flip()
+  expect attempt.hold(80, left) == [:fell]
+  expect attempt.runner.point() == Point.from_pixels(30, 0, depth: -160)
+  expect attempt.falls == 1
+}
+
+test "a jump that's pressed while recovering from a fall isn't saved up" {
+  var attempt = Attempt(course)
+  expect attempt.hold(110, left) == [:fell]
+  attempt.ask_to_jump()
+  expect attempt.hold(100, Steering {}) == []
+}

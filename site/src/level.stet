@@ -1,0 +1,34 @@
+// What a level is made of. Its depths are those that it has before any flip.
+import ./block { Block }
+import ./space { Beam, Point }
+
+// A line of advice that's written on the page, centered on x. Its place is in pixels.
+pub data Note { x: Int, y: Int, text: Text }
+
+// `start` is the left corner of the rail that the runner starts on, and `exit` is a corner too.
+pub data Level {
+  name: Text,
+  blocks: List<Block>,
+  start: Point,
+  exit: Point,
+  sparks: List<Point> = [],
+  notes: List<Note> = [],
+}
+
+pub fn Level.beams(self) -> List<Beam> { @blocks.flat_map(it => it.beams()) }
+
+// The part of the page that the scaffold covers, in units.
+pub data Bounds { left: Int, right: Int, bottom: Int, top: Int }
+
+pub fn Level.bounds(self) -> Bounds {
+  var bounds = Bounds { left: @start.x, right: @start.x, bottom: @start.y, top: @start.y }
+  for cubes in @blocks {
+    (low, high) = (cubes.corner(0, 0, 0), cubes.corner(cubes.wide, cubes.high, cubes.deep))
+    bounds.left = min(bounds.left, low.x)
+    bounds.right = max(bounds.right, high.x)
+    bounds.bottom = min(bounds.bottom, low.y)
+    bounds.top = max(bounds.top, high.y)
+  }
+
+  bounds
+}
