@@ -1,5 +1,5 @@
-// Moving through the air. A runner keeps the depth that they took off at, and lands on any rail or
-// ramp that's under their feet on the page, however near or far it is.
+// Moving through the air. A runner keeps the depth that they took off at, and lands on any rail
+// that's under their feet on the page, however near or far it is.
 import ./crossing { is_between, is_just_ahead, reaches, stop_short }
 import ./footing { Footing }
 import ./space { Beam, Point, units_per_pixel }
@@ -73,12 +73,8 @@ fn drift(beams: [Beam], from: Point, to: Int) -> Int {
   reached
 }
 
-// Whether a move comes down through a beam. One that goes up through it isn't stopped.
+// Whether a move comes down through a rail. Ramps catch nobody, since each cube's first ramp would
+// roof over the rail that a jump from the left is aimed at.
 fn catches(beam: Beam, from: Point, to: Point) -> Bool {
-  if beam.axis == :post or to.x < beam.start.x or beam.end().x < to.x { return false }
-  is_under(beam, to) and not is_under(beam, from)
-}
-
-fn is_under(beam: Beam, point: Point) -> Bool {
-  (point.y - beam.start.y) * beam.axis.dx < (point.x - beam.start.x) * beam.axis.dy
+  beam.axis == :rail and beam.start.x <= to.x <= beam.end().x and to.y < beam.start.y <= from.y
 }

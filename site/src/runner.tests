@@ -35,6 +35,12 @@ test "a jump goes up through a rail and lands on it, however far back it is" {
   expect landed.stance is :on_beam(footing) and footing.beam == shelf
 }
 
+test "a jump comes down past a ramp, to the rail under it" {
+  rail = Beam { start: Point.from_pixels(170, 0), axis: :rail }
+  landed = after_jump(85, [rail, Beam { ..rail, axis: :ramp, tilt: 10 }])
+  expect landed.stance is :on_beam(footing) and footing.beam == rail
+}
+
 test "of two rails that are drawn in one place, the nearer one catches the runner" {
   far = Beam { start: Point.from_pixels(160, 0, depth: 160), axis: :rail }
   expect after_jump(90, [far, far.flipped()]).point().depth == -160 * units_per_pixel
