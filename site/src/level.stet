@@ -1,5 +1,6 @@
 // What a level is made of. Its depths are those that it has before any flip.
 import ./block { Block }
+import ./pilot { Cue }
 import ./space { Beam, Point }
 
 // A line of advice that's written on the page, centered on x. Its place is in pixels.
@@ -13,6 +14,7 @@ pub data Level {
   exit: Point,
   sparks: List<Point> = [],
   notes: List<Note> = [],
+  route: List<Cue> = [],
 }
 
 pub fn Level.beams(self) -> List<Beam> { @blocks.flat_map(it => it.beams()) }

@@ -1,0 +1,52 @@
+import ./attempt { Attempt, ticks_per_second }
+import ./crossing { clearance, find_crossing }
+import ./pilot
+import ./space { Beam }
+
+pub fn play_route(course: Level) -> Attempt {
+  var played = Attempt(course), cues = copy course.route
+  for _ in 0..60 * ticks_per_second {
+    push = pilot.follow(edit cues, edit played)
+    _ = played.tick(push)
+  }
+
+  played
+}
+
+test "each level's route finds all three sparks and the exit, without a fall" {
+  played = play_route(all[each(0..all.size)])
+  expect (played.is_finished, played.sparks_found(), played.falls) == (true, 3, 0)
+}
+
+test "each level starts on one of its rails and ends at one of its corners" {
+  course = all[each(0..all.size)]
+  expect course.beams().has(Beam { start: course.start, axis: :rail })
+  expect course.beams().any(beam => beam.has_corner(course.exit))
+}
+
+// For each beam that crosses `own`, where it does so and how far behind it is.
+fn crossings_on(own: Beam, beams: [Beam]) -> List<(Int, Int)> {
+  beams.filter_map(other => {
+    found = try find_crossing(own, other)
+    (found.own_step, other.at(found.other_step).depth - own.at(found.own_step).depth)
+  })
+}
+
+test "beams touch only at their corners, so one is in front at every crossing" {
+  beams = all[each(0..all.size)].beams()
+  for own in beams {
+    for (step, gap) in crossings_on(own, beams) { expect gap != 0 or own.has_corner(own.at(step)) }
+  }
+}
+
+test "there's room to stand and flip between a crossing in front and one behind" {
+  beams = all[each(0..all.size)].beams()
+  for own in beams {
+    crossings = crossings_on(own, beams)
+    for (step, gap) in crossings {
+      for (other_step, other_gap) in crossings {
+        if gap < 0 < other_gap { expect (step - other_step).abs() >= 2 * clearance }
+      }
+    }
+  }
+}
