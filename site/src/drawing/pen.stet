@@ -1,0 +1,26 @@
+// Turns points into the pixels and paths of an SVG, whose y runs down.
+import ../rules/space { Beam, Point, units_per_pixel }
+
+pub data Spot { x: F64, y: F64 }
+
+pub fn pixels(units: Int) -> F64 { F64(units) / F64(units_per_pixel) }
+
+pub fn spot_of(point: Point) -> Spot { Spot { x: pixels(point.x), y: pixels(-point.y) } }
+
+pub proof fn a_flip_moves_no_pixel(point: Point) {
+  claim identical(spot_of(point.flipped()), spot_of(point))
+}
+
+pub fn Spot.moved(self, dx: F64, dy: F64) -> Spot { Spot { x: @x + dx, y: @y + dy } }
+
+pub fn Spot.pair(self) -> Text { "{@x.round_to(2)} {@y.round_to(2)}" }
+
+pub fn path_through(spots: [Spot]) -> Text {
+  if spots.is_empty() { "" } else { "M" + spots.map(spot => spot.pair()).join("L") }
+}
+
+pub fn path_of_beams(beams: [Beam]) -> Text {
+  beams.map(beam => path_through([spot_of(beam.start), spot_of(beam.end())])).join("")
+}
+
+pub fn translate(point: Point) -> Text { "translate({spot_of(point).pair()})" }

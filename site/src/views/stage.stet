@@ -1,0 +1,86 @@
+// The level, as a flat drawing.
+import ../drawing/camera { Frame }
+import ../drawing/faces { visible_faces }
+import ../drawing/pen { path_of_beams, path_through, spot_of, translate }
+import ../drawing/pose { Pose }
+import ../drawing/sheets { Sheet, Tone, stack }
+import ../rules/attempt { Attempt }
+import ../rules/level { Level }
+import ../rules/space { Beam, Point, Reading }
+
+pub view Stage(played: Attempt, frame: Frame) {
+  live course = played.level
+  live beams = played.beams
+  live layers = stack(@beams)
+  live feet = played.runner.point()
+  live bounds = @course.bounds()
+
+  <svg
+    class="stage"
+    viewBox={frame.view_box(frame.follow(spot_of(@feet), @bounds))}
+    role="group"
+    aria-label="A runner on a scaffold of wire cubes"
+  >
+    <Paper course={@course} reading={played.reading}/>
+    for sheet in @layers key (sheet.nearest, sheet.farthest) {
+      <Wires sheet={sheet} scaffold={@beams} tone={sheet.tone(@feet.depth)}/>
+    }
+    <Exit at={@course.exit}/>
+    for spark in @course.sparks key (spark.x, spark.y) {
+      <Spark at={spark} is_found={not played.sparks_left.has(spark)}/>
+    }
+    <Figure played={played}/>
+  </svg>
+}
+
+view Paper(course: Level, reading: Reading) {
+  <pattern id="dots" width="32" height="32" patternUnits="userSpaceOnUse">
+    <circle class="dot" cx="16" cy="16" r="1"/>
+  </pattern>
+  <rect fill="url(#dots)" x="-3200" y="-3200" width="12800" height="6400"/>
+  for i, face in course.blocks.flat_map(cubes => visible_faces(cubes, reading)) key i {
+    <path class="face face-{face.facing.name}" d={path_through(face.corners.map(spot_of))}/>
+  }
+  for i, note in course.notes key i {
+    <text class="note" x={note.x} y={-note.y}>{note.text}</text>
+  }
+}
+
+// The gap is a wide stroke in the color of the paper, which breaks the lines that pass behind.
+view Wires(sheet: Sheet, scaffold: [Beam], tone: Tone) {
+  live gaps = sheet.gap_path(scaffold)
+
+  <g class="wires {tone.name}">
+    <path class="gap" d={@gaps}/>
+    <path class="beams" d={path_of_beams(sheet.beams)}/>
+    <path class="corners" d={sheet.corner_path()}/>
+    <path class="arrows" d={sheet.arrow_path()}/>
+  </g>
+}
+
+view Exit(at: Point) {
+  <g class="exit" transform={translate(at)}>
+    <circle class="beacon" cy="-28" r="56"/>
+    <path class="door" d="M-20 0V-38a20 20 0 0 1 40 0V0Z"/>
+    <path class="stars" d="M-8 -40h0M7 -31h0M-4 -17h0M9 -45h0M10 -11h0"/>
+  </g>
+}
+
+view Spark(at: Point, is_found: Bool) {
+  <g class="spark" class.found={is_found} transform={translate(at)}>
+    <path d="M0 -14Q2 -2 14 0Q2 2 0 14Q-2 2 -14 0Q-2 -2 0 -14Z"/>
+  </g>
+}
+
+view Figure(played: Attempt) {
+  live joints = Pose.of(played.runner)
+
+  <g class="runner" transform={translate(played.runner.point())}>
+    <g transform="scale({played.runner.facing} 1)">
+      <path class="outline" d={@joints.body_path()}/>
+      <circle class="head" cx={@joints.head().x} cy={@joints.head().y} r="6.5"/>
+      <path class="body" d={@joints.body_path()}/>
+      <path class="scarf" d={@joints.scarf_path(played.ticks)}/>
+    </g>
+  </g>
+}
