@@ -1,6 +1,6 @@
+import ./controls
 import ./drawing/camera { Frame }
-import ./rules/attempt { Attempt }
-import ./rules/levels
+import ./game
 import ./views/stage { Stage }
 
 var window_size = Window.size()
@@ -13,8 +13,22 @@ task follow_window_size {
   }
 }
 
+fn press_key(key: KeyEvent) {
+  control = controls.control_for(key) else return
+  key.prevent_default()
+  if key.repeat and control is :jump | :flip { return }
+  game.press(key.code, control)
+}
+
 view Page() {
-  <main class="game light">
-    <Stage played={Attempt(levels.all[0])} frame={@frame}/>
+  <main
+    id="game"
+    class="game light"
+    tabindex="-1"
+    autofocus
+    on.keydown={press_key(event)}
+    on.keyup={controls.release(event.code)}
+  >
+    <Stage played={game.played} frame={@frame}/>
   </main>
 }

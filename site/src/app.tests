@@ -1,9 +1,95 @@
-import test_tabs { css, open_tab }
+import test_tabs { BrowserTab, css, open_tab, wait }
+import ./helpers { hold, lines_of, runner_at }
 
 with test_tabs
 
-test "the first level is drawn, with the runner on its back rail" {
+// Every beam that's drawn, with its sheet's classes, in the order that they're painted.
+fn drawn_beams(tab: BrowserTab) -> List<(Text, Text)> {
+  var beams = List<(Text, Text)>()
+  for n in 1..=tab.count(css(".wires")) {
+    sheet = ".wires:nth-of-type({n})"
+    classes = tab.attribute(css(sheet), "class") else ""
+    for line in lines_of(tab, "{sheet} .beams") { beams.push((line, classes)) }
+  }
+
+  beams
+}
+
+fn has_beam(tab: BrowserTab, line: Str, tone: Str) -> Bool {
+  drawn_beams(tab).any(beam => beam.0 == line and beam.1.contains(tone))
+}
+
+const first_post = "160 0 L 160 -160"
+
+test "a red post blocks the runner, and after a flip it's blue and lets them by" {
   tab = open_tab("/")
-  expect tab.attribute(css(".runner"), "transform") == "translate(94 -48)"
-  expect tab.count(css(".spark")) == 3
+  expect runner_at(tab) == (94.0, 48.0) and has_beam(tab, first_post, "in_front")
+  tab.key_down("right")
+  wait(1s)
+  expect runner_at(tab) == (148.0, 48.0) and tab.is_visible("Flip!")
+  tab.press("f")
+  wait(500ms)
+  expect runner_at(tab).0.is_near(298.0, 5.0) and not tab.is_visible("Flip!")
+  expect has_beam(tab, first_post, "behind")
+}
+
+test "a flip moves no line, nor the runner, nor the camera, and a second one undoes it" {
+  tab = open_tab("/")
+  tab.press("f")
+  hold(tab, "right", 1300ms)
+  wait(200ms)
+  (beams, runner, view_box) =
+    (drawn_beams(tab), runner_at(tab), tab.attribute(css(".stage"), "viewBox"))
+  expect beams.size == 28 + 28 + 12
+
+  tab.press("f")
+  wait(1s)
+  expect drawn_beams(tab) != beams
+  expect drawn_beams(tab).map(it => it.0).sorted() == beams.map(it => it.0).sorted()
+  expect runner_at(tab) == runner and tab.attribute(css(".stage"), "viewBox") == view_box
+
+  tab.press("j")
+  expect drawn_beams(tab) == beams
+}
+
+test "holding the flip key flips once, and the browser keeps Ctrl+F" {
+  tab = open_tab("/")
+  tab.key_down("f")
+  tab.key_repeat("f")
+  tab.key_up("f")
+  expect has_beam(tab, first_post, "behind")
+  tab.press("ctrl+f")
+  expect has_beam(tab, first_post, "behind")
+}
+
+test "space jumps, and up climbs the nearest post" {
+  tab = open_tab("/")
+  tab.press("space")
+  wait(350ms)
+  expect runner_at(tab).1.is_near(48.0 + 84.0, 1.0)
+  wait(500ms)
+  hold(tab, "up", 2s)
+  expect runner_at(tab) == (64.0, 148.0)
+}
+
+test "the later of two opposite keys wins, until it's let go" {
+  tab = open_tab("/")
+  tab.key_down("d")
+  wait(1s)
+  hold(tab, "left", 400ms)
+  expect runner_at(tab).0 < 100.0
+  wait(1s)
+  expect runner_at(tab).0 == 148.0
+}
+
+test "a key that's down when the player leaves the tab doesn't stay down" {
+  tab = open_tab("/")
+  tab.press("f")
+  tab.key_down("right")
+  wait(300ms)
+  tab.hide()
+  wait(5s)
+  tab.show()
+  wait(1s)
+  expect 150.0 < runner_at(tab).0 < 200.0
 }

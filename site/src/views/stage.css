@@ -26,11 +26,16 @@
 .body { stroke: var(--ink); stroke-width: 3.8 }
 .head { fill: var(--ink); stroke: var(--paper); stroke-width: 1.5 }
 .scarf { stroke: var(--gold); stroke-width: 4 }
+.ripple { stroke: var(--ink); stroke-width: 2; opacity: 0; translate: 0 -22px }
+.prompt path { fill: var(--ink); stroke: var(--paper); stroke-width: 2 }
+.prompt text { fill: var(--paper); font: bold 14px var(--font-sans); text-anchor: middle }
 
 @media (prefers-reduced-motion: no-preference) {
+  .ripple { animation: ripple 420ms ease-out }
   .beacon { animation: beckon 2s ease-out infinite }
   .spark path { animation: twinkle 900ms ease-in-out infinite alternate }
 }
 
 @keyframes beckon { from { scale: 0.4; opacity: 0.55 } to { scale: 1; opacity: 0 } }
 @keyframes twinkle { from { transform: scale(0.85) rotate(-8deg) } to { transform: scale(1.1) rotate(8deg) } }
+@keyframes ripple { from { scale: 0.15; opacity: 0.6 } }

@@ -76,11 +76,21 @@ view Figure(played: Attempt) {
   live joints = Pose.of(played.runner)
 
   <g class="runner" transform={translate(played.runner.point())}>
+    // A new key starts the ripple's animation again.
+    if played.flips + played.falls > 0 {
+      <circle key={played.flips + played.falls} class="ripple" r="150"/>
+    }
     <g transform="scale({played.runner.facing} 1)">
       <path class="outline" d={@joints.body_path()}/>
       <circle class="head" cx={@joints.head().x} cy={@joints.head().y} r="6.5"/>
       <path class="body" d={@joints.body_path()}/>
       <path class="scarf" d={@joints.scarf_path(played.ticks)}/>
     </g>
+    if played.runner.is_blocked() {
+      <g class="prompt">
+        <path d="M-22 -82h44a6 6 0 0 1 6 6v12a6 6 0 0 1 -6 6h-16l-6 7l-6 -7h-16a6 6 0 0 1 -6 -6v-12a6 6 0 0 1 6 -6Z"/>
+        <text y="-65">"Flip!"</text>
+      </g>
+    }
   </g>
 }

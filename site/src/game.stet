@@ -1,0 +1,39 @@
+// The attempt that's being played, and the clock that drives it.
+import ./controls { Control }
+import ./rules/attempt { Attempt, ticks_per_second }
+import ./rules/levels
+
+const tick_ms = 1000.0 / F64(ticks_per_second)
+
+// A hidden tab gets no frames, and shouldn't make up for them when it's shown again.
+const longest_frame_ms = 100.0
+
+pub var played = Attempt(levels.all[0])
+
+pub fn press(source: Str, control: Control) {
+  if @played.is_finished { return }
+  match control {
+    :jump => @played.ask_to_jump()
+    :flip => @played.flip()
+    :left | :right | :up | :down => controls.hold(source, control)
+  }
+}
+
+task keep_time {
+  run while not @played.is_finished
+
+  var last_frame = await Window.next_frame(), owed_ms = 0.0
+  loop {
+    now = await Window.next_frame()
+    owed_ms += min(now - last_frame, longest_frame_ms)
+    last_frame = now
+
+    // Rounding to the nearest tick keeps the count steady when frame times wobble a little.
+    while owed_ms >= tick_ms / 2.0 {
+      owed_ms -= tick_ms
+      tick()
+    }
+  }
+}
+
+fn tick() { _ = @played.tick(controls.push) }
