@@ -4,6 +4,7 @@ import ./level { Level }
 import ./runner { Runner }
 import ./space { Beam, Point, Reading, units_per_pixel }
 import ./steering { Steering }
+import ./trail { Trail }
 
 pub const ticks_per_second = 120
 
@@ -26,11 +27,13 @@ pub type Attempt {
   pub readonly beams: List<Beam>,
   pub readonly runner: Runner,
   pub readonly sparks_left: List<Point>,
+  pub readonly route: Trail,
   pub readonly ticks: Int = 0,
   pub readonly flips: Int = 0,
   pub readonly falls: Int = 0,
   pub readonly is_finished: Bool = false,
   checkpoint: Footing,
+  marks_at_checkpoint: Int = 1,
   resting_ticks: Int = 0,
 }
 
@@ -40,6 +43,7 @@ pub fn Attempt.new(take course: Level) -> Attempt {
     beams: course.beams(),
     runner: Runner { stance: :on_beam(start) },
     sparks_left: course.sparks,
+    route: Trail(start.point()),
     checkpoint: start,
     level: course,
   }
@@ -82,18 +86,27 @@ pub fn Attempt.tick(edit self, push: Steering) -> Happening? {
     return none
   }
 
-  was_blocked = @runner.is_blocked()
+  before = @runner
   has_jumped = @runner.tick(@beams, push)
+  @extend_route(before)
   @update_checkpoint()
   if @meet_level() is some(happening) { return happening }
   if has_jumped { return :jumped }
-  if @runner.is_blocked() and not was_blocked { :bumped } else { none }
+  if @runner.is_blocked() and not before.is_blocked() { :bumped } else { none }
+}
+
+fn Attempt.extend_route(edit self, before: Runner) {
+  (from, to) = (@reading.convert(before.point()), @reading.convert(@runner.point()))
+  is_leap = before.stance is :in_air(_) and from.depth != to.depth
+  if is_leap { @route.leap(from.depth, to) } else { @route.pass(to) }
 }
 
 // A fall goes back to where the runner came onto their latest rail, which leaves room for a run-up.
 fn Attempt.update_checkpoint(edit self) {
   :on_beam(Footing { beam, step, .. }) = @runner.stance else return
-  if beam.axis == :rail and beam != @checkpoint.beam { @checkpoint = Footing { beam, step } }
+  if beam.axis != :rail or beam == @checkpoint.beam { return }
+  @checkpoint = Footing { beam, step }
+  @marks_at_checkpoint = @route.marks.size
 }
 
 fn Attempt.meet_level(edit self) -> Happening? {
@@ -105,12 +118,14 @@ fn Attempt.meet_level(edit self) -> Happening? {
 
   if is_touching(feet, Point { ..@level.exit, y: @level.exit.y + waist_height }) {
     @is_finished = true
+    @route.mark(@level.exit)
     return :finished
   }
 
   if feet.y >= @level.bounds().bottom - longest_drop { return none }
   @runner = Runner { stance: :on_beam(@checkpoint) }
   @resting_ticks = recovery_ticks
+  @route.rewind(@marks_at_checkpoint)
   @falls += 1
   :fell
 }

@@ -52,3 +52,19 @@ test "a jump that's pressed while recovering from a fall isn't saved up" {
   attempt.ask_to_jump()
   expect attempt.hold(100, Steering {}) == []
 }
+
+test "the route leaves out a fall" {
+  var attempt = Attempt(course)
+  expect attempt.hold(110, left) == [:fell]
+  expect attempt.route.marks.map(mark => mark.at) == [Point.from_pixels(30, 0, depth: 160)]
+}
+
+test "a landing at another depth is a leap, and a flip isn't" {
+  var attempt = Attempt(course)
+  _ = attempt.hold(30, right)
+  attempt.flip()
+  attempt.ask_to_jump()
+  _ = attempt.hold(90, Steering {})
+  leaps = attempt.route.marks.filter(mark => mark.is_leap)
+  expect leaps.map(mark => (mark.at.y, mark.at.depth)) == [(48 * 120, 320 * 120)]
+}

@@ -5,7 +5,11 @@ import ./space { Axis, Beam, Point }
 pub const side = 160
 
 // A ramp is drawn at half its length, so it gains 10 units of depth in a step of 5.
-pub const ramp_tilt = 10
+const ramp_tilt = 10
+
+// So, before any flip, a unit of depth moves a point this far across the page, and this far up it.
+pub const slant_x = F64(Axis.ramp.dx) / F64(ramp_tilt)
+pub const slant_y = F64(Axis.ramp.dy) / F64(ramp_tilt)
 
 // x and y place the lower left corner on the page, in pixels. `layer` is its depth, in cubes.
 pub data Block { x: Int, y: Int, layer: Int, wide: Int = 1, high: Int = 1, deep: Int = 1 }

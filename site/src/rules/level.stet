@@ -14,7 +14,7 @@ pub data Level {
   exit: Point,
   sparks: List<Point> = [],
   notes: List<Note> = [],
-  route: List<Cue> = [],
+  solution: List<Cue> = [],
 }
 
 pub fn Level.beams(self) -> List<Beam> { @blocks.flat_map(it => it.beams()) }

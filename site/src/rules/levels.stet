@@ -22,7 +22,7 @@ fn underpass() -> Level {
       Note { x: 604, y: 10, text: "Jump!" },
       Note { x: 980, y: -70, text: "A flip turns every cube, even this one." },
     ],
-    route: [
+    solution: [
       :right_to(140), :flip, :right_to(520), :jump, :right_to(800), :flip, :right_to(1120), :flip,
       :right_to(1204),
     ],

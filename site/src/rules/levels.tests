@@ -3,8 +3,8 @@ import ./crossing { clearance, find_crossing }
 import ./pilot
 import ./space { Beam }
 
-pub fn play_route(course: Level) -> Attempt {
-  var played = Attempt(course), cues = copy course.route
+pub fn play_solution(course: Level) -> Attempt {
+  var played = Attempt(course), cues = copy course.solution
   for _ in 0..60 * ticks_per_second {
     push = pilot.follow(edit cues, edit played)
     _ = played.tick(push)
@@ -13,8 +13,8 @@ pub fn play_route(course: Level) -> Attempt {
   played
 }
 
-test "each level's route finds all three sparks and the exit, without a fall" {
-  played = play_route(all[each(0..all.size)])
+test "each level's solution finds all three sparks and the exit, without a fall" {
+  played = play_solution(all[each(0..all.size)])
   expect (played.is_finished, played.sparks_found(), played.falls) == (true, 3, 0)
 }
 

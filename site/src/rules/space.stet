@@ -28,6 +28,11 @@ pub fn Reading.other(self) -> Reading {
   if self == :from_above { :from_below } else { :from_above }
 }
 
+// Converts between a point's depth before any flip and its depth in this reading, either way.
+pub fn Reading.convert(self, point: Point) -> Point {
+  if self == :from_above { point } else { point.flipped() }
+}
+
 // The three kinds of edge that a cube has. A step along any of them is 5 units long on the page.
 pub table Axis | dx: Int | dy: Int | steps: Int {
   rail         | 5       | 0       | 3840

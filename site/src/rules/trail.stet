@@ -1,0 +1,54 @@
+// The route that the runner has taken through the scaffold.
+//
+// Its depths are those from before any flip. A flip turns the runner over along with the scaffold,
+// so it takes them nowhere on it, and adds nothing to the route.
+import ./block { side, slant_x, slant_y }
+import ./space { Point, units_per_pixel }
+
+const mark_spacing = 14 * units_per_pixel
+const meters_per_side = 7.0
+
+// `is_leap` means that the runner came here straight through depth, by landing on a nearer or a
+// farther rail.
+pub data Mark { at: Point, is_leap: Bool = false }
+
+pub type Trail { pub readonly marks: List<Mark> }
+  claim @marks.size > 0
+
+pub fn Trail.new(start: Point) -> Trail { Trail { marks: [Mark { at: start }] } }
+
+// Adds a mark if the last one is far enough behind.
+pub fn Trail.pass(edit self, at: Point) {
+  last = @marks[@marks.size - 1].at
+  if (at.x - last.x).abs() + (at.y - last.y).abs() >= mark_spacing { @mark(at) }
+}
+
+pub fn Trail.mark(edit self, at: Point) { @marks.push(Mark { at }) }
+
+pub fn Trail.leap(edit self, from_depth: Int, to: Point) {
+  @mark(Point { ..to, depth: from_depth })
+  @marks.push(Mark { at: to, is_leap: true })
+}
+
+// Forgets the marks that led to a fall.
+pub fn Trail.rewind(edit self, size: Int) {
+  require size > 0
+
+  @marks.truncate(size)
+}
+
+pub fn Trail.meters_on_paper(self) -> F64 { @meters((x, y, _) => x.hypot(y)) }
+
+pub fn Trail.meters_in_space(self) -> F64 {
+  @meters((x, y, depth) => (x - slant_x * depth).hypot(y - slant_y * depth).hypot(depth))
+}
+
+fn Trail.meters(self, length: fn(F64, F64, F64) -> F64) -> F64 {
+  var units = 0.0
+  for i in 1..@marks.size {
+    (from, to) = (@marks[i - 1].at, @marks[i].at)
+    units += length(F64(to.x - from.x), F64(to.y - from.y), F64(to.depth - from.depth))
+  }
+
+  units / F64(side * units_per_pixel) * meters_per_side
+}

@@ -1,0 +1,22 @@
+import ./block { Block }
+
+const cube = Block { x: 0, y: 0, layer: 2 }
+
+test "every edge is 7 meters long in space, though a ramp is drawn at half that" {
+  var route = Trail(cube.corner(0, 0, 0))
+  for corner in [cube.corner(1, 0, 0), cube.corner(1, 1, 0), cube.corner(1, 1, 1)] {
+    route.pass(corner)
+  }
+
+  expect route.meters_on_paper().is_near(17.5, 0.001)
+  expect route.meters_in_space().is_near(21.0, 0.001)
+}
+
+test "a leap through depth has no length on paper" {
+  var route = Trail(Point.from_pixels(0, 0))
+  route.leap(0, Point.from_pixels(0, 0, depth: 320))
+  expect route.meters_on_paper() == 0.0
+
+  // The line of sight is slanted, and so is longer than the two cubes' depth by a factor of √1.25.
+  expect route.meters_in_space().is_near(15.652, 0.001)
+}
