@@ -20,6 +20,13 @@ pub fn Block.corner(self, across: Int, up: Int, back: Int) -> Point {
   Beam { start: front, axis: :ramp, tilt: ramp_tilt }.at(back * Axis.ramp.steps)
 }
 
+pub fn Block.outer_corners(self) -> List<Point> {
+  [(0, 0), (@wide, 0), (0, @high), (@wide, @high)].flat_map(((across, up)) => [
+    @corner(across, up, 0),
+    @corner(across, up, @deep),
+  ])
+}
+
 pub fn Block.beams(self) -> List<Beam> {
   var beams = List<Beam>()
   for across in 0..=@wide {
