@@ -10,6 +10,7 @@
   --behind: #4a8fcb;
   --gold: #f5b01e;
   --night: #14152b;
+  --leap: #ff8068;
   --font-heading: "Iowan Old Style", "Palatino Linotype", Palatino, Georgia, "Liberation Serif", serif;
 }
 
@@ -20,6 +21,9 @@
   outline: none;
   background: var(--paper);
   color: var(--ink);
+  transition: background-color 700ms;
   user-select: none;
   -webkit-user-select: none;
 }
+
+.game.dark { --ink: #f3eee2; --faded-ink: #a9aecb; background-color: var(--night) }

@@ -1,7 +1,9 @@
 import ./controls
 import ./drawing/camera { Frame }
 import ./game
+import ./views/results { Results }
 import ./views/stage { Stage }
+import ./views/unveiling { Unveiling }
 
 var window_size = Window.size()
 live frame = Frame.of_window(@window_size.0, @window_size.1)
@@ -23,12 +25,19 @@ fn press_key(key: KeyEvent) {
 view Page() {
   <main
     id="game"
-    class="game light"
+    class="game"
+    class.light={not game.played.is_finished}
+    class.dark={game.played.is_finished}
     tabindex="-1"
     autofocus
     on.keydown={press_key(event)}
     on.keyup={controls.release(event.code)}
   >
-    <Stage played={game.played} frame={@frame}/>
+    if game.played.is_finished {
+      <Unveiling played={game.played} frame={@frame}/>
+      <Results/>
+    } else {
+      <Stage played={game.played} frame={@frame}/>
+    }
   </main>
 }

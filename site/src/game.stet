@@ -8,7 +8,18 @@ const tick_ms = 1000.0 / F64(ticks_per_second)
 // A hidden tab gets no frames, and shouldn't make up for them when it's shown again.
 const longest_frame_ms = 100.0
 
+pub var level_index = 0
 pub var played = Attempt(levels.all[0])
+
+pub fn start(index: Int) {
+  @level_index = index
+  @played = Attempt(levels.all[index])
+
+  // Otherwise the button that was just pressed would take the space bar.
+  Window.focus("game")
+}
+
+pub fn restart() { start(@level_index) }
 
 pub fn press(source: Str, control: Control) {
   if @played.is_finished { return }

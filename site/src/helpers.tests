@@ -22,3 +22,16 @@ pub fn lines_of(tab: BrowserTab, selector: Str) -> List<Text> {
   path = tab.attribute(css(selector), "d") else panic("not a path")
   path.split('M').list().filter(line => line != "").map(line => line.replace("L", " L "))
 }
+
+// Plays the first level from its start, with three flips, one jump and all three sparks.
+pub fn finish_first_level(tab: BrowserTab) {
+  tab.set_frame_rate(20)
+  wait(100ms)
+  tab.key_down("right")
+  for (key, time) in [("f", 1450ms), ("space", 950ms), ("f", 1100ms), ("f", 300ms)] {
+    tab.press(key)
+    wait(time)
+  }
+
+  tab.key_up("right")
+}

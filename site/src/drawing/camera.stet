@@ -17,12 +17,15 @@ pub fn Frame.of_window(width: Int, height: Int) -> Frame {
   Frame { width: shown_height * shape, height: shown_height }
 }
 
-pub fn Frame.view_box(self, center: Spot) -> Text {
-  corner = center.moved(-@width / 2.0, -@height / 2.0)
-  "{corner.pair()} {@width.round_to(2)} {@height.round_to(2)}"
+// The part of the drawing that fills the window.
+pub data Shot { center: Spot, frame: Frame }
+
+pub fn Shot.view_box(self) -> Text {
+  corner = @center.moved(-@frame.width / 2.0, -@frame.height / 2.0)
+  "{corner.pair()} {@frame.width.round_to(2)} {@frame.height.round_to(2)}"
 }
 
-pub fn Frame.follow(self, runner: Spot, bounds: Bounds) -> Spot {
+pub fn Frame.follow(self, runner: Spot, bounds: Bounds) -> Shot {
   (left, right) = (pixels(bounds.left), pixels(bounds.right))
   (top, bottom) = (pixels(-bounds.top), pixels(-bounds.bottom))
   middle = Spot { x: (left + right) / 2.0, y: (top + bottom) / 2.0 }
@@ -31,5 +34,25 @@ pub fn Frame.follow(self, runner: Spot, bounds: Bounds) -> Spot {
 
   // The camera rises less than the runner does, so that a jump doesn't shake the picture.
   rise = ((runner.y - middle.y) / (bottom - middle.y)).clamp(-1.0, 1.0)
-  middle.moved((runner.x - middle.x).clamp(-x_room, x_room), rise * y_room)
+  center = middle.moved((runner.x - middle.x).clamp(-x_room, x_room), rise * y_room)
+  Shot { center, frame: self }
+}
+
+// Shows all of the spots, in the part of the window that's above the results.
+pub fn Frame.fit(self, spots: [Spot]) -> Shot {
+  var low = spots[0], high = spots[0]
+  for spot in spots {
+    low = Spot { x: min(low.x, spot.x), y: min(low.y, spot.y) }
+    high = Spot { x: max(high.x, spot.x), y: max(high.y, spot.y) }
+  }
+
+  zoom = max((high.x - low.x) / (0.88 * @width), (high.y - low.y) / (0.58 * @height))
+  frame = Frame { width: @width * zoom, height: @height * zoom }
+  Shot { center: low.toward(high, 0.5).moved(0.0, 0.07 * frame.height), frame }
+}
+
+pub fn Shot.toward(self, other: Shot, share: F64) -> Shot {
+  width = @frame.width + (other.frame.width - @frame.width) * share
+  frame = Frame { width, height: width * @frame.height / @frame.width }
+  Shot { center: @center.toward(other.center, share), frame }
 }

@@ -7,7 +7,7 @@ test "on a phone or a wide screen, a runner at any corner is in view, with room 
   frame = Frame.of_window(width, height)
   for beam in course.beams() {
     for runner in [spot_of(beam.start), spot_of(beam.end())] {
-      center = frame.follow(runner, course.bounds())
+      center = frame.follow(runner, course.bounds()).center
       expect (runner.x - center.x).abs() <= frame.width / 2.0 - 150.0
       expect (runner.y - center.y).abs() <= frame.height / 2.0 - 150.0
     }

@@ -13,6 +13,10 @@ pub proof fn a_flip_moves_no_pixel(point: Point) {
 
 pub fn Spot.moved(self, dx: F64, dy: F64) -> Spot { Spot { x: @x + dx, y: @y + dy } }
 
+pub fn Spot.toward(self, other: Spot, share: F64) -> Spot {
+  @moved((other.x - @x) * share, (other.y - @y) * share)
+}
+
 pub fn Spot.pair(self) -> Text { "{@x.round_to(2)} {@y.round_to(2)}" }
 
 pub fn path_through(spots: [Spot]) -> Text {

@@ -52,3 +52,30 @@ fn Trail.meters(self, length: fn(F64, F64, F64) -> F64) -> F64 {
 
   units / F64(side * units_per_pixel) * meters_per_side
 }
+
+// The parts of the route between its leaps.
+pub fn Trail.stretches(self) -> List<List<Point>> {
+  var stretches: List<List<Point>> = [[]]
+  for mark in @marks {
+    if mark.is_leap { stretches.push([]) }
+    stretches[stretches.size - 1].push(mark.at)
+  }
+
+  stretches
+}
+
+pub fn Trail.leaps(self) -> List<List<Point>> {
+  var leaps = List<List<Point>>()
+  for i in 1..@marks.size {
+    if @marks[i].is_leap { leaps.push([@marks[i - 1].at, @marks[i].at]) }
+  }
+
+  leaps
+}
+
+// The last `count` marks.
+pub fn Trail.latest(self, count: Int) -> Trail {
+  require count > 0
+
+  Trail { marks: @marks[max(0, @marks.size - count)..] }
+}

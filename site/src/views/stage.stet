@@ -17,7 +17,7 @@ pub view Stage(played: Attempt, frame: Frame) {
 
   <svg
     class="stage"
-    viewBox={frame.view_box(frame.follow(spot_of(@feet), @bounds))}
+    viewBox={frame.follow(spot_of(@feet), @bounds).view_box()}
     role="group"
     aria-label="A runner on a scaffold of wire cubes"
   >

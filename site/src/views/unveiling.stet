@@ -1,0 +1,123 @@
+// At the exit, the paper falls away and the scaffold turns, to show the route in three dimensions.
+import math { pi }
+import ../drawing/camera { Frame }
+import ../drawing/faces { visible_faces }
+import ../drawing/pen { Spot, path_through, spot_of }
+import ../drawing/turntable { Angle, Turntable }
+import ../rules/attempt { Attempt }
+import ../rules/level { Level }
+import ../rules/space { Point }
+import ../rules/trail { Trail }
+
+const radians_per_pixel = 0.006
+
+// This is over two minutes of running. Drawing much more would make the turn stutter.
+const most_marks = 3000
+
+// Rises smoothly from 0 to 1 between two times.
+fn ease(seconds: F64, from: F64, to: F64) -> F64 {
+  (1.0 - (pi * ((seconds - from) / (to - from)).clamp(0.0, 1.0)).cos()) / 2.0
+}
+
+pub view Unveiling(played: Attempt, frame: Frame) {
+  var seconds = 0.0
+  var sway = -0.8
+  var dragged: Angle? = none
+  var is_held = false
+  live solid = Turntable(played.level, played.reading)
+  live turn = ease(@seconds, 0.9, 3.9)
+  live angle = Angle {
+    yaw: 0.7 * @turn * @sway.cos() + (@dragged?.yaw else 0.0),
+    pitch: 0.42 * @turn + (@dragged?.pitch else 0.0),
+    solidity: @turn,
+  }
+
+  live corners = played.level.blocks.flat_map(cubes => cubes.outer_corners())
+  live close_shot = frame.follow(spot_of(played.runner.point()), played.level.bounds())
+  live wide_shot = frame.fit(@corners.map(corner => @solid.project(corner, @angle)))
+
+  task keep_turning {
+    if Window.matches_media("(prefers-reduced-motion: reduce)") {
+      @seconds = 4.0
+      return
+    }
+
+    var last_frame = await Window.next_frame()
+    loop {
+      now = await Window.next_frame()
+      passed = min(now - last_frame, 100.0) / 1000.0
+      last_frame = now
+      @seconds += passed
+      if @dragged is none { @sway += 0.25 * passed }
+    }
+  }
+
+  fn drag(pointer: PointerEvent) {
+    if not @is_held { return }
+    so_far = @dragged else Angle {}
+    @dragged = Angle {
+      yaw: so_far.yaw - pointer.dx * radians_per_pixel,
+      pitch: (so_far.pitch + pointer.dy * radians_per_pixel).clamp(-1.6, 1.1),
+    }
+  }
+
+  <svg
+    class="solid"
+    viewBox={@close_shot.toward(@wide_shot, ease(@seconds, 0.0, 1.4)).view_box()}
+    role="img"
+    aria-label="The scaffold in three dimensions, with your route through it"
+    on.pointerdown={@is_held = event.button == 0}
+    on.pointermove={drag(event)}
+    on.pointerup={@is_held = false}
+    on.pointercancel={@is_held = false}
+  >
+    <Cubes course={played.level} solid={@solid} angle={@angle}/>
+    <Route
+      route={played.route.latest(most_marks)}
+      solid={@solid}
+      angle={@angle}
+      seconds={@seconds}
+    />
+    <g class="labels" font-size={@wide_shot.frame.height * 15.0 / frame.height} opacity={@turn}>
+      <Label text="start" at={@solid.project(played.route.marks[0].at, @angle)}/>
+      <Label text="exit" at={@solid.project(played.level.exit, @angle)}/>
+    </g>
+  </svg>
+}
+
+view Label(text: Str, at: Spot) {
+  <path class="terminus" d="M{at.pair()}h0.01"/>
+  <text x={at.x} y={at.y} dy="-0.8em">{text}</text>
+}
+
+fn path_of(lines: [List<Point>], solid: Turntable, angle: Angle) -> Text {
+  lines.map(line => path_through(line.map(point => solid.project(point, angle)))).join("")
+}
+
+view Cubes(course: Level, solid: Turntable, angle: Angle) {
+  live edges: List<List<Point>> = course.beams().map(beam => [beam.start, beam.end()])
+  live panes = course.blocks.flat_map(
+    cubes => visible_faces(cubes, :from_above) + visible_faces(cubes, :from_below)
+  )
+
+  for i, pane in @panes key i {
+    <path class="pane" d={path_of([pane.corners], solid, angle)}/>
+  }
+  <path class="edges" d={path_of(@edges, solid, angle)}/>
+}
+
+view Route(route: Trail, solid: Turntable, angle: Angle, seconds: F64) {
+  live stretches = route.stretches()
+  live run_path = path_of(@stretches, solid, angle)
+
+  // A bead runs along the route again and again.
+  live progress = (seconds * 24.0).floor_mod(F64(route.marks.size))
+  live index = @progress.to_int_clamped(0, route.marks.size - 1)
+  live behind = solid.project(route.marks[@index].at, angle)
+  live ahead = solid.project(route.marks[min(@index + 1, route.marks.size - 1)].at, angle)
+
+  <path class="glow" d={@run_path}/>
+  <path class="stretches" d={@run_path}/>
+  <path class="leaps" d={path_of(route.leaps(), solid, angle)}/>
+  <path class="bead" d="M{@behind.toward(@ahead, @progress - F64(@index)).pair()}h0.01"/>
+}

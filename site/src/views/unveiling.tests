@@ -1,0 +1,59 @@
+import test_tabs { css, open_blank_tab, open_tab, wait }
+import ../helpers { finish_first_level, lines_of, runner_at }
+
+with test_tabs
+
+test "at the exit, the same drawing turns, and a leap that was hidden opens out" {
+  tab = open_tab("/")
+  finish_first_level(tab)
+  expect lines_of(tab, ".edges").size == 68 and lines_of(tab, ".edges").has("160 -160 L 320 -160")
+  [leap] = lines_of(tab, "path.leaps") else panic("there should be one leap")
+  (from, to) = leap.cut_text(" L ")
+  expect to == from and from.ends_with(" -60")
+
+  wait(4s)
+  expect not lines_of(tab, ".edges").has("160 -160 L 320 -160")
+  turned = lines_of(tab, "path.leaps")[0]
+  expect turned.cut_text(" L ").1 != turned.cut_text(" L ").0
+  expect lines_of(tab, ".stretches").size == 2
+}
+
+test "the results say how the run went, and the level can be run again" {
+  tab = open_tab("/")
+  finish_first_level(tab)
+
+  // There are 1,046 pixels across, an arc that adds 61, and a ramp of 80, at 160 pixels to 7 m.
+  // In space the ramp is twice as long, and the leap is 4 cubes deep, which adds 716 pixels.
+  expect tab.texts(css(".results h2")) == ["52 m on paper. 87 m in space."]
+  expect tab.is_visible("1 leap through depth")
+  expect tab.texts(css(".results dd")) == ["3.6 s", "3 of 3", "3", "0"]
+  tab.click("Run it again")
+  expect runner_at(tab) == (94.0, 48.0)
+}
+
+test "dragging turns the scaffold, and it stays where it's left" {
+  tab = open_tab("/")
+  finish_first_level(tab)
+  wait(4s)
+  tab.point_at(css(".solid"), 300.0, 200.0)
+  tab.pointer_down()
+  tab.point_at(css(".solid"), 310.0, 200.0)
+  before = lines_of(tab, ".edges")
+  tab.point_at(css(".solid"), 400.0, 250.0)
+  tab.pointer_up()
+  after = lines_of(tab, ".edges")
+  expect after != before
+  tab.point_at(css(".solid"), 100.0, 100.0)
+  wait(1s)
+  expect lines_of(tab, ".edges") == after
+}
+
+test "with reduced motion, the scaffold is already turned, and keeps still" {
+  tab = open_blank_tab()
+  tab.set_reduced_motion(true)
+  tab.visit("/")
+  finish_first_level(tab)
+  edges = lines_of(tab, ".edges")
+  wait(2s)
+  expect lines_of(tab, ".edges") == edges and not edges.has("160 -160 L 320 -160")
+}
