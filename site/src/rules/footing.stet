@@ -23,6 +23,10 @@ pub fn Footing.point(self) -> Point { @beam.at(@step) }
 
 pub fn Footing.flipped(self) -> Footing { Footing { ..self, beam: @beam.flipped() } }
 
+pub fn Footing.is_rushing(self) -> Bool {
+  not @is_blocked and @speed * @beam.downhill() > Gait.running.top_speed
+}
+
 // Moves the runner for one tick. Returns false if they've run off the end of the scaffold.
 pub fn Footing.run(edit self, beams: [Beam], steering: Steering) -> Bool {
   if @speed == 0 and choose_branch(beams, @point(), steering) is some(branch) { @turn_onto(branch) }

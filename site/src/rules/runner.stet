@@ -49,9 +49,12 @@ pub fn Runner.ask_to_jump(edit self) { @jump_wanted_ticks = jump_leeway }
 pub fn Runner.tick(edit self, beams: [Beam], steering: Steering) -> Bool {
   if steering.x != 0 { @facing = steering.x }
   if @stance is :on_beam(_) { @jump_allowed_ticks = jump_leeway }
-  is_jumping = @jump_wanted_ticks > 0 and @jump_allowed_ticks > 0
+
+  // A rush is over too soon to time a jump in, so one that's pressed then waits for the ramp's end.
+  is_rushing = @stance is :on_beam(footing) and footing.is_rushing()
+  is_jumping = @jump_wanted_ticks > 0 and @jump_allowed_ticks > 0 and not is_rushing
   if is_jumping { @jump() }
-  @jump_wanted_ticks = max(0, @jump_wanted_ticks - 1)
+  if not is_rushing { @jump_wanted_ticks = max(0, @jump_wanted_ticks - 1) }
   @jump_allowed_ticks = max(0, @jump_allowed_ticks - 1)
   @stance = moved(@stance, beams, steering)
   is_jumping

@@ -83,3 +83,20 @@ test "a jump counts just after an edge, but not long after" {
     expect runner.hold(1, [floor], right) == jumps
   }
 }
+
+test "a jump goes just as high from anywhere in a rush, and higher than a launch alone" {
+  ramp = Beam { start: Point.from_pixels(0, 0), axis: :ramp, tilt: -10 }
+  var heights = List<Int>()
+  for jump_tick in [1, 8, 15, -1] {
+    var runner = Runner { stance: :on_beam(Footing { beam: ramp, step: 0, speed: 60 }) }, top = 0
+    for tick in 0..100 {
+      if tick == jump_tick { runner.ask_to_jump() }
+      _ = runner.tick([ramp], right)
+      top = max(top, runner.point().y / units_per_pixel)
+    }
+
+    heights.push(top - 48)
+  }
+
+  expect heights == [148, 148, 148, 78]
+}
