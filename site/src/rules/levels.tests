@@ -50,3 +50,11 @@ test "there's room to stand and flip between a crossing in front and one behind"
     }
   }
 }
+
+test "no level's solution works without its flips" {
+  course = all[each(0..all.size)]
+  expect not play_solution(Level {
+    ..course,
+    solution: course.solution.filter(cue => cue != :flip),
+  }).is_finished
+}
