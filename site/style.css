@@ -26,4 +26,4 @@
   -webkit-user-select: none;
 }
 
-.game.dark { --ink: #f3eee2; --faded-ink: #a9aecb; background-color: var(--night) }
+.game.dark { --paper: var(--night); --ink: #f3eee2; --faded-ink: #a9aecb }

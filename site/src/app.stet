@@ -1,6 +1,10 @@
+import widgets/tooltips { Tooltips }
+import ./commands
 import ./controls
 import ./drawing/camera { Frame }
 import ./game
+import ./views/heading { Heading, KeyLegend }
+import ./views/panels { Help, LevelPicker }
 import ./views/results { Results }
 import ./views/stage { Stage }
 import ./views/unveiling { Unveiling }
@@ -16,7 +20,7 @@ task follow_window_size {
 }
 
 fn press_key(key: KeyEvent) {
-  control = controls.control_for(key) else return
+  control = controls.control_for(key) else return commands.press(key)
   key.prevent_default()
   if key.repeat and control is :jump | :flip { return }
   game.press(key.code, control)
@@ -38,6 +42,11 @@ view Page() {
       <Results/>
     } else {
       <Stage played={game.played} frame={@frame}/>
+      <KeyLegend/>
     }
+    <Heading/>
+    if game.panel == :levels { <LevelPicker/> }
+    if game.panel == :help { <Help/> }
+    <Tooltips/>
   </main>
 }

@@ -1,5 +1,6 @@
 // The attempt that's being played, and the clock that drives it.
 import ./controls { Control }
+import ./progress
 import ./rules/attempt { Attempt, ticks_per_second }
 import ./rules/levels
 
@@ -8,18 +9,32 @@ const tick_ms = 1000.0 / F64(ticks_per_second)
 // A hidden tab gets no frames, and shouldn't make up for them when it's shown again.
 const longest_frame_ms = 100.0
 
-pub var level_index = 0
-pub var played = Attempt(levels.all[0])
+pub type Panel = levels | help
+
+pub var level_index = progress.first_unfinished()
+pub var played = Attempt(levels.all[@level_index])
+pub var panel: Panel? = none
 
 pub fn start(index: Int) {
   @level_index = index
   @played = Attempt(levels.all[index])
-
-  // Otherwise the button that was just pressed would take the space bar.
-  Window.focus("game")
+  close_panel()
 }
 
 pub fn restart() { start(@level_index) }
+
+pub fn open(which: Panel) {
+  controls.release_all()
+  @panel = which
+}
+
+pub fn close_panel() {
+  @panel = none
+  take_focus()
+}
+
+// A button that kept the focus would take the space bar from the runner.
+pub fn take_focus() { Window.focus("game") }
 
 pub fn press(source: Str, control: Control) {
   if @played.is_finished { return }
@@ -31,7 +46,7 @@ pub fn press(source: Str, control: Control) {
 }
 
 task keep_time {
-  run while not @played.is_finished
+  run while not @played.is_finished and @panel is none
 
   var last_frame = await Window.next_frame(), owed_ms = 0.0
   loop {
@@ -47,4 +62,7 @@ task keep_time {
   }
 }
 
-fn tick() { _ = @played.tick(controls.push) }
+fn tick() {
+  happening = @played.tick(controls.push) else return
+  if happening == :finished { progress.save(@played) }
+}

@@ -1,11 +1,17 @@
 // How the attempt went, and where to go next.
 import ../game
-import ../rules/attempt { ticks_per_second }
-
-pub fn seconds_text(ticks: Int) -> Text { "{(F64(ticks) / F64(ticks_per_second)).to_fixed(1)} s" }
+import ../progress
+import ../rules/levels
+import ./words { time_text }
 
 pub view Results() {
   live route = game.played.route
+
+  // The wait keeps a late jump from pressing the button before the scaffold has turned.
+  task offer_next {
+    await sleep(1500ms)
+    if game.panel is none { Window.focus("onward") }
+  }
 
   <section class="results" aria-label="Results">
     <div role="status">
@@ -19,7 +25,10 @@ pub view Results() {
       </p>
     </div>
     <dl>
-      <div><dt>"Time"</dt><dd>{seconds_text(game.played.ticks)}</dd></div>
+      <div><dt>"Time"</dt><dd>{time_text(game.played.ticks)}</dd></div>
+      if progress.best_at(game.played.level) is some(best) {
+        <div><dt>"Best"</dt><dd>{time_text(best.ticks)}</dd></div>
+      }
       <div>
         <dt>"Sparks"</dt><dd>"{game.played.sparks_found()} of {game.played.level.sparks.size}"</dd>
       </div>
@@ -28,6 +37,15 @@ pub view Results() {
     </dl>
     <div class="row">
       <button on.click={game.restart()}>"Run it again"</button>
+      if game.level_index + 1 < levels.all.size {
+        <button id="onward" class="primary" on.click={game.start(game.level_index + 1)}>
+          "Next figure"
+        </button>
+      } else {
+        <button id="onward" class="primary" on.click={game.open(:levels)}>
+          "The end. See your records"
+        </button>
+      }
     </div>
   </section>
 }

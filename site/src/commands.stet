@@ -1,0 +1,26 @@
+// What the toolbar's buttons and their keys do.
+import widgets/shortcuts { Command, Listener }
+import ./game
+
+pub type Order = restart | choose_level | help
+
+pub const all: List<Command<Order>> = [
+  Command { id: :restart, label: "Start over", keys: "r" },
+  Command { id: :choose_level, label: "All figures", keys: "l" },
+  Command { id: :help, label: "How to play", keys: "?" },
+]
+
+var listener = Listener()
+
+pub fn press(key: KeyEvent) {
+  if not key.repeat and @listener.press(key, all) is some(order) { run(order) }
+}
+
+pub fn run(order: Order) {
+  game.take_focus()
+  match order {
+    :restart => game.restart()
+    :choose_level => game.open(:levels)
+    :help => game.open(:help)
+  }
+}

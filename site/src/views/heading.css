@@ -1,0 +1,57 @@
+.heading {
+  position: absolute;
+  inset: 0 0 auto;
+  display: grid;
+  grid-template-columns: 1fr auto auto;
+  align-items: start;
+  gap: 0.25rem 1.5rem;
+  padding: clamp(0.6rem, 3vh, 1.75rem) clamp(1rem, 4vw, 4rem);
+  pointer-events: none;
+}
+
+h1 { margin: 0; font: clamp(1.1rem, 3.2vh, 1.6rem) / 1.15 var(--font-heading); transition: font-size 500ms }
+.cover h1 { font-size: clamp(1.6rem, min(4.6vw, 8vh), 4.5rem) }
+.near { color: var(--front); font-weight: bold }
+.far { color: var(--behind); font-style: italic }
+.caption { margin: 0.2rem 0 0; color: var(--faded-ink); font: italic 1.15rem var(--font-heading) }
+
+.score { display: flex; align-items: center; gap: 0.5rem; height: 2.25rem; font: 1.25rem var(--font-heading) }
+[role="timer"] { min-width: 3em; text-align: end; font-variant-numeric: tabular-nums }
+.tools { display: flex; grid-column: 3; pointer-events: auto }
+.tools :global(svg) { width: 1.25rem; height: 1.25rem }
+
+.sparks { display: inline-flex; gap: 0.1em; color: var(--faded-ink) }
+.sparks span { display: flex }
+.lit :global(svg) { fill: var(--gold); stroke: #8a5a00 }
+
+.legend {
+  position: absolute;
+  inset: auto 0 clamp(0.5rem, 3vh, 2rem);
+  display: flex;
+  flex-wrap: wrap;
+  justify-content: center;
+  gap: 0.5rem 2rem;
+  margin: 0;
+  padding: 0;
+  font: italic 1.15rem var(--font-heading);
+}
+
+li { display: flex; align-items: center; gap: 0.35rem; margin: 0 }
+
+kbd {
+  min-width: 2rem;
+  padding: 0.3rem 0.55rem;
+  border: 1.5px solid var(--ink);
+  border-bottom-width: 3px;
+  border-radius: 6px;
+  background: #fffaf0;
+  color: var(--ink);
+  font: bold 0.9rem var(--font-sans);
+  text-align: center;
+}
+
+kbd.flip { background: var(--front); color: #fff }
+
+@media (max-width: 640px) {
+  hgroup { grid-column: 1 / -1 }
+}

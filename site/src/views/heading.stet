@@ -1,0 +1,60 @@
+// The title, the score and the toolbar along the top, and the keys along the bottom.
+import icons { Icon }
+import ../commands { Order }
+import ../game
+import ./words { caption, time_text }
+
+pub view Heading() {
+  live is_cover = game.level_index == 0 and game.played.ticks == 0
+
+  <header class="heading" class.cover={@is_cover}>
+    <hgroup>
+      <h1>"The " <span class="near">"Near"</span> " Corner Is " <span class="far">"Far"</span></h1>
+      <p class="caption">{caption(game.level_index)}</p>
+    </hgroup>
+    if not game.played.is_finished {
+      <div class="score">
+        <Sparks found={game.played.sparks_found()} total={game.played.level.sparks.size}/>
+        <span role="timer">{time_text(game.played.ticks)}</span>
+      </div>
+    }
+    <div class="tools">
+      for command in commands.all key command.label {
+        <button
+          class="ghost icon"
+          aria-label={command.label}
+          data-tip={command.label}
+          data-tip-keys={command.keys.upper_ascii()}
+          on.click={commands.run(command.id)}
+        >
+          <OrderIcon order={command.id}/>
+        </button>
+      }
+    </div>
+  </header>
+}
+
+view OrderIcon(order: Order) {
+  match order {
+    :restart => <Icon name={icons.rotate_ccw}/>
+    :choose_level => <Icon name={icons.layout_grid}/>
+    :help => <Icon name={icons.circle_question_mark}/>
+  }
+}
+
+pub view Sparks(found: Int, total: Int) {
+  <span class="sparks" role="img" aria-label="{found} of {total} sparks">
+    for i in 0..total {
+      <span class.lit={i < found}><Icon name={icons.sparkle}/></span>
+    }
+  </span>
+}
+
+pub view KeyLegend() {
+  <ul class="legend" aria-label="Keys">
+    <li><kbd>"←"</kbd><kbd>"→"</kbd>"run"</li>
+    <li><kbd>"Space"</kbd>"jump"</li>
+    <li><kbd class="flip">"F"</kbd>"flip"</li>
+    <li><kbd>"↑"</kbd><kbd>"↓"</kbd>"climb"</li>
+  </ul>
+}

@@ -1,0 +1,24 @@
+.picker, .help { background: var(--paper); color: var(--ink) }
+.picker { width: min(62rem, 94vw); max-width: none }
+h2 { font: 1.6rem var(--font-heading); outline: none }
+.front { color: var(--front) }
+.behind { color: var(--behind) }
+
+.plates { display: grid; grid-template-columns: repeat(auto-fill, minmax(min(13rem, 36vw), 1fr)); gap: 0.75rem }
+
+.plate {
+  display: grid;
+  grid-template: auto 1fr auto / 100%;
+  gap: 0.35rem;
+  padding: 0.85rem;
+  border: 1px solid color-mix(in srgb, var(--ink) 20%, transparent);
+  border-radius: var(--radius);
+  text-align: start;
+}
+
+.plate:hover { background: color-mix(in srgb, var(--gold) 14%, transparent) }
+.plate[aria-current="true"] { border-color: var(--front) }
+.name { font: italic 1rem var(--font-heading) }
+small { display: flex; align-items: center; gap: 0.5rem; color: var(--faded-ink) }
+svg { width: 100%; height: 5.5rem; overflow: visible }
+path { fill: none; stroke: currentColor; stroke-width: 0.8; vector-effect: non-scaling-stroke }
