@@ -11,8 +11,8 @@
 
 h1 { margin: 0; font: clamp(1.1rem, 3.2vh, 1.6rem) / 1.15 var(--font-heading); transition: font-size 500ms }
 .cover h1 { font-size: clamp(1.6rem, min(4.6vw, 8vh), 4.5rem) }
-.near { color: var(--front); font-weight: bold }
-.far { color: var(--behind); font-style: italic }
+.near { color: var(--front) }
+.far { color: var(--behind) }
 .caption { margin: 0.2rem 0 0; color: var(--faded-ink); font: italic 1.15rem var(--font-heading) }
 
 .score { display: flex; align-items: center; gap: 0.5rem; height: 2.25rem; font: 1.25rem var(--font-heading) }

@@ -6,10 +6,20 @@ import ./words { caption, time_text }
 
 pub view Heading() {
   live is_cover = game.level_index == 0 and game.played.ticks == 0
+  live is_flipped = game.played.reading == :from_below
 
   <header class="heading" class.cover={@is_cover}>
     <hgroup>
-      <h1>"The " <span class="near">"Near"</span> " Corner Is " <span class="far">"Far"</span></h1>
+      <h1>
+        "The "
+        <span class={if @is_flipped { "far" } else { "near" }}>
+          "Near"
+        </span>
+        " Corner Is "
+        <span class={if @is_flipped { "near" } else { "far" }}>
+          "Far"
+        </span>
+      </h1>
       <p class="caption">{caption(game.level_index)}</p>
     </hgroup>
     if not game.played.is_finished {

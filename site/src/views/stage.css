@@ -1,9 +1,9 @@
 .stage { position: absolute; inset: 0; width: 100%; height: 100%; stroke-linecap: round; stroke-linejoin: round }
 
 .dot { fill: var(--ink); opacity: 0.16 }
-.face-near { fill: #fff; fill-opacity: 0.42 }
-.face-side { fill: #7a5c2e; fill-opacity: 0.15 }
-.face-lid { fill: #d9a441; fill-opacity: 0.16 }
+.face-near { fill: #d9a441; fill-opacity: 0.06 }
+.face-side { fill: #3d2a10; fill-opacity: 0.12 }
+.face-lid { fill: #d98f10; fill-opacity: 0.17 }
 .note { font: italic 18px var(--font-heading); fill: var(--faded-ink); text-anchor: middle }
 
 .wires { fill: none; color: var(--ink); --thickness: 4px; transition: color 140ms }
@@ -12,7 +12,7 @@
 .gap { stroke: var(--paper); stroke-width: calc(var(--thickness) + 8px); stroke-linecap: butt }
 .beams { stroke: currentColor; stroke-width: var(--thickness) }
 .corners { stroke: currentColor; stroke-width: calc(var(--thickness) + 6px) }
-.arrows { fill: currentColor }
+.arrows { fill: currentColor; stroke: currentColor; stroke-width: calc(var(--thickness) - 2px); stroke-linejoin: miter }
 
 .door { fill: var(--night); stroke: var(--gold); stroke-width: 4 }
 .stars { stroke: #fff; stroke-width: 2.5 }
@@ -22,6 +22,8 @@
 .spark.found path { opacity: 0; scale: 3.5 }
 
 .runner { fill: none }
+.footprints { stroke: var(--gold); stroke-width: 3.5 }
+.aura { fill: #ffd76a; opacity: 0.3 }
 .outline { stroke: var(--paper); stroke-width: 7 }
 .body { stroke: var(--ink); stroke-width: 3.8 }
 .head { fill: var(--ink); stroke: var(--paper); stroke-width: 1.5 }

@@ -7,6 +7,7 @@ import ../drawing/sheets { Sheet, Tone, stack }
 import ../rules/attempt { Attempt }
 import ../rules/level { Level }
 import ../rules/space { Beam, Point, Reading }
+import ../rules/trail { Trail }
 
 pub view Stage(played: Attempt, frame: Frame) {
   live course = played.level
@@ -21,10 +22,12 @@ pub view Stage(played: Attempt, frame: Frame) {
     role="group"
     aria-label="A runner on a scaffold of wire cubes"
   >
-    <Paper course={@course} reading={played.reading}/>
+    <Paper course={@course}/>
+    <Footprints route={played.route}/>
     for sheet in @layers key (sheet.nearest, sheet.farthest) {
       <Wires sheet={sheet} scaffold={@beams} tone={sheet.tone(@feet.depth)}/>
     }
+    <Shading course={@course} reading={played.reading}/>
     <Exit at={@course.exit}/>
     for spark in @course.sparks key (spark.x, spark.y) {
       <Spark at={spark} is_found={not played.sparks_left.has(spark)}/>
@@ -33,16 +36,27 @@ pub view Stage(played: Attempt, frame: Frame) {
   </svg>
 }
 
-view Paper(course: Level, reading: Reading) {
+view Paper(course: Level) {
   <pattern id="dots" width="32" height="32" patternUnits="userSpaceOnUse">
     <circle class="dot" cx="16" cy="16" r="1"/>
   </pattern>
   <rect fill="url(#dots)" x="-3200" y="-3200" width="12800" height="6400"/>
-  for i, face in course.blocks.flat_map(cubes => visible_faces(cubes, reading)) key i {
-    <path class="face face-{face.facing.name}" d={path_through(face.corners.map(spot_of))}/>
-  }
   for i, note in course.notes key i {
     <text class="note" x={note.x} y={-note.y}>{note.text}</text>
+  }
+}
+
+// The latest part of the route, which shows how far a jump went.
+view Footprints(route: Trail) {
+  live marks = route.latest(48).marks
+
+  <path class="footprints" d={@marks.map(mark => "M{spot_of(mark.at).pair()}h0").join("")}/>
+}
+
+// This goes over the wires, so that it tints their gaps too.
+view Shading(course: Level, reading: Reading) {
+  for i, face in course.blocks.flat_map(cubes => visible_faces(cubes, reading)) key i {
+    <path class="face face-{face.facing.name}" d={path_through(face.corners.map(spot_of))}/>
   }
 }
 
@@ -80,6 +94,7 @@ view Figure(played: Attempt) {
     if played.flips + played.falls > 0 {
       <circle key={played.flips + played.falls} class="ripple" r="150"/>
     }
+    <circle class="aura" cy="-24" r="30"/>
     <g transform="scale({played.runner.facing} 1)">
       <path class="outline" d={@joints.body_path()}/>
       <circle class="head" cx={@joints.head().x} cy={@joints.head().y} r="6.5"/>
