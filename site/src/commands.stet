@@ -2,9 +2,10 @@
 import widgets/shortcuts { Command, Listener }
 import ./game
 
-pub type Order = restart | choose_level | help
+pub type Order = show | restart | choose_level | help
 
 pub const all: List<Command<Order>> = [
+  Command { id: :show, label: "Show me", keys: "h" },
   Command { id: :restart, label: "Start over", keys: "r" },
   Command { id: :choose_level, label: "All figures", keys: "l" },
   Command { id: :help, label: "How to play", keys: "?" },
@@ -19,6 +20,7 @@ pub fn press(key: KeyEvent) {
 pub fn run(order: Order) {
   game.take_focus()
   match order {
+    :show => game.show_solution()
     :restart => game.restart()
     :choose_level => game.open(:levels)
     :help => game.open(:help)

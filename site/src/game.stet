@@ -3,6 +3,7 @@ import ./controls { Control }
 import ./progress
 import ./rules/attempt { Attempt, ticks_per_second }
 import ./rules/levels
+import ./rules/pilot { Cue }
 
 const tick_ms = 1000.0 / F64(ticks_per_second)
 
@@ -15,13 +16,23 @@ pub var level_index = progress.first_unfinished()
 pub var played = Attempt(levels.all[@level_index])
 pub var panel: Panel? = none
 
+// What's left of the level's solution, while that's being shown.
+var cues: List<Cue>? = none
+pub live is_showing = @cues is not none
+
 pub fn start(index: Int) {
   @level_index = index
   @played = Attempt(levels.all[index])
+  @cues = none
   close_panel()
 }
 
 pub fn restart() { start(@level_index) }
+
+pub fn show_solution() {
+  restart()
+  @cues = @played.level.solution
+}
 
 pub fn open(which: Panel) {
   controls.release_all()
@@ -38,6 +49,7 @@ pub fn take_focus() { Window.focus("game") }
 
 pub fn press(source: Str, control: Control) {
   if @played.is_finished { return }
+  if @is_showing { restart() }
   match control {
     :jump => @played.ask_to_jump()
     :flip => @played.flip()
@@ -63,6 +75,12 @@ task keep_time {
 }
 
 fn tick() {
-  happening = @played.tick(controls.push) else return
-  if happening == :finished { progress.save(@played) }
+  push = if edit @cues is some(cues) {
+    pilot.follow(edit cues, edit @played)
+  } else {
+    controls.push
+  }
+
+  happening = @played.tick(push) else return
+  if happening == :finished and not @is_showing { progress.save(@played) }
 }

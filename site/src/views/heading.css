@@ -14,6 +14,7 @@ h1 { margin: 0; font: clamp(1.1rem, 3.2vh, 1.6rem) / 1.15 var(--font-heading); t
 .near { color: var(--front) }
 .far { color: var(--behind) }
 .caption { margin: 0.2rem 0 0; color: var(--faded-ink); font: italic 1.15rem var(--font-heading) }
+.showing { width: fit-content; margin-top: 0.4rem; padding: 0.2rem 0.7rem; border-radius: 1rem; background: var(--gold); color: var(--ink) }
 
 .score { display: flex; align-items: center; gap: 0.5rem; height: 2.25rem; font: 1.25rem var(--font-heading) }
 [role="timer"] { min-width: 3em; text-align: end; font-variant-numeric: tabular-nums }

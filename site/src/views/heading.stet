@@ -21,6 +21,9 @@ pub view Heading() {
         </span>
       </h1>
       <p class="caption">{caption(game.level_index)}</p>
+      if game.is_showing and not game.played.is_finished {
+        <p class="showing" role="status">"Here's one way through. Move to try it yourself."</p>
+      }
     </hgroup>
     if not game.played.is_finished {
       <div class="score">
@@ -31,7 +34,8 @@ pub view Heading() {
     <div class="tools">
       for command in commands.all key command.label {
         <button
-          class="ghost icon"
+          class="ghost"
+          class.icon={command.id != :show}
           aria-label={command.label}
           data-tip={command.label}
           data-tip-keys={command.keys.upper_ascii()}
@@ -46,6 +50,10 @@ pub view Heading() {
 
 view OrderIcon(order: Order) {
   match order {
+    :show => {
+      <Icon name={icons.play}/>
+      <span class="wide-only">"Show me"</span>
+    }
     :restart => <Icon name={icons.rotate_ccw}/>
     :choose_level => <Icon name={icons.layout_grid}/>
     :help => <Icon name={icons.circle_question_mark}/>

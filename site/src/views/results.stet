@@ -7,12 +7,6 @@ import ./words { time_text }
 pub view Results() {
   live route = game.played.route
 
-  // The wait keeps a late jump from pressing the button before the scaffold has turned.
-  task offer_next {
-    await sleep(1500ms)
-    if game.panel is none { Window.focus("onward") }
-  }
-
   <section class="results" aria-label="Results">
     <div role="status">
       <h2>
@@ -35,7 +29,21 @@ pub view Results() {
       <div><dt>"Flips"</dt><dd>{game.played.flips}</dd></div>
       <div><dt>"Falls"</dt><dd>{game.played.falls}</dd></div>
     </dl>
-    <div class="row">
+    <Onward/>
+  </section>
+}
+
+view Onward() {
+  // The wait keeps a late jump from pressing the button before the scaffold has turned.
+  task offer_next {
+    await sleep(1500ms)
+    if game.panel is none { Window.focus("onward") }
+  }
+
+  <div class="row">
+    if game.is_showing {
+      <button id="onward" class="primary" on.click={game.restart()}>"Your turn"</button>
+    } else {
       <button on.click={game.restart()}>"Run it again"</button>
       if game.level_index + 1 < levels.all.size {
         <button id="onward" class="primary" on.click={game.start(game.level_index + 1)}>
@@ -46,6 +54,6 @@ pub view Results() {
           "The end. See your records"
         </button>
       }
-    </div>
-  </section>
+    }
+  </div>
 }
