@@ -4,6 +4,7 @@ import ./controls
 import ./drawing/camera { Frame }
 import ./game
 import ./views/heading { Heading, KeyLegend }
+import ./views/pads { Pads }
 import ./views/panels { Help, LevelPicker }
 import ./views/results { Results }
 import ./views/stage { Stage }
@@ -43,6 +44,7 @@ view Page() {
     } else {
       <Stage played={game.played} frame={@frame}/>
       <KeyLegend/>
+      <Pads/>
     }
     <Heading/>
     if game.panel == :levels { <LevelPicker/> }

@@ -82,5 +82,11 @@ fn tick() {
   }
 
   happening = @played.tick(push) else return
-  if happening == :finished and not @is_showing { progress.save(@played) }
+  if happening == :finished { finish() }
+}
+
+fn finish() {
+  // The direction pad is about to go, and so will never hear the thumb lift.
+  controls.release_all()
+  if not @is_showing { progress.save(@played) }
 }

@@ -56,3 +56,7 @@ kbd.flip { background: var(--front); color: #fff }
 @media (max-width: 640px) {
   hgroup { grid-column: 1 / -1 }
 }
+
+@media (pointer: coarse) {
+  .legend { display: none }
+}

@@ -1,0 +1,49 @@
+import test_tabs { BrowserTab, css, open_blank_tab, wait }
+import ../helpers { runner_at }
+
+with test_tabs
+
+const cross = css(".cross")
+
+fn open_phone() -> BrowserTab {
+  tab = open_blank_tab()
+  tab.add_touch_screen()
+  tab.resize(390, 800)
+  tab.visit("/")
+  tab.set_frame_rate(20)
+  wait(100ms)
+  tab
+}
+
+fn tap_with_other_thumb(tab: BrowserTab, label: Str) {
+  tab.finger_down(label, 30.0, 30.0, finger: 2)
+  tab.finger_up(finger: 2)
+}
+
+test "two thumbs can finish a level, and the next one waits for them" {
+  set_time_limit(120s)
+  tab = open_phone()
+  tab.finger_down(cross, 135.0, 74.0)
+  for (label, time) in [("Flip", 1450ms), ("Jump", 950ms), ("Flip", 1100ms), ("Flip", 1500ms)] {
+    tap_with_other_thumb(tab, label)
+    wait(time)
+  }
+
+  tab.finger_up()
+  tab.tap("Next figure")
+  wait(500ms)
+  expect runner_at(tab) == (30.0, 0.0)
+}
+
+test "a thumb can slide to another direction, and a canceled touch lets go" {
+  set_time_limit(120s)
+  tab = open_phone()
+  tab.finger_down(cross, 74.0, 10.0)
+  wait(1s)
+  expect runner_at(tab) == (64.0, 148.0)
+  tab.finger_move(cross, 74.0, 140.0)
+  wait(300ms)
+  tab.cancel_touch()
+  wait(1s)
+  expect 80.0 < runner_at(tab).1 < 120.0
+}
