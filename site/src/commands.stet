@@ -1,13 +1,15 @@
 // What the toolbar's buttons and their keys do.
 import widgets/shortcuts { Command, Listener }
 import ./game
+import ./sound
 
-pub type Order = show | restart | choose_level | help
+pub type Order = show | restart | choose_level | mute | help
 
 pub const all: List<Command<Order>> = [
   Command { id: :show, label: "Show me", keys: "h" },
   Command { id: :restart, label: "Start over", keys: "r" },
   Command { id: :choose_level, label: "All figures", keys: "l" },
+  Command { id: :mute, label: "Mute", keys: "m" },
   Command { id: :help, label: "How to play", keys: "?" },
 ]
 
@@ -23,6 +25,7 @@ pub fn run(order: Order) {
     :show => game.show_solution()
     :restart => game.restart()
     :choose_level => game.open(:levels)
+    :mute => sound.toggle()
     :help => game.open(:help)
   }
 }

@@ -4,6 +4,7 @@ import ./progress
 import ./rules/attempt { Attempt, ticks_per_second }
 import ./rules/levels
 import ./rules/pilot { Cue }
+import ./sound
 
 const tick_ms = 1000.0 / F64(ticks_per_second)
 
@@ -57,6 +58,12 @@ pub fn press(source: Str, control: Control) {
   }
 }
 
+task sound_flips {
+  restart on @played.flips
+
+  if @played.flips > 0 { sound.play_flip(@played.reading) }
+}
+
 task keep_time {
   run while not @played.is_finished and @panel is none
 
@@ -82,6 +89,7 @@ fn tick() {
   }
 
   happening = @played.tick(push) else return
+  sound.play(happening)
   if happening == :finished { finish() }
 }
 

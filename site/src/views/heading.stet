@@ -2,6 +2,7 @@
 import icons { Icon }
 import ../commands { Order }
 import ../game
+import ../sound
 import ./words { caption, time_text }
 
 pub view Heading() {
@@ -37,6 +38,7 @@ pub view Heading() {
           class="ghost"
           class.icon={command.id != :show}
           aria-label={command.label}
+          aria-pressed={if command.id == :mute { sound.is_muted } else { none }}
           data-tip={command.label}
           data-tip-keys={command.keys.upper_ascii()}
           on.click={commands.run(command.id)}
@@ -56,6 +58,7 @@ view OrderIcon(order: Order) {
     }
     :restart => <Icon name={icons.rotate_ccw}/>
     :choose_level => <Icon name={icons.layout_grid}/>
+    :mute => <Icon name={if sound.is_muted { icons.volume_x } else { icons.volume_2 }}/>
     :help => <Icon name={icons.circle_question_mark}/>
   }
 }
