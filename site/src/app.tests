@@ -1,5 +1,5 @@
-import test_tabs { BrowserTab, css, open_tab, wait }
-import ./helpers { hold, lines_of, runner_at }
+import test_tabs { BrowserTab, css, wait }
+import ./helpers { hold, lines_of, open_game, runner_at }
 
 with test_tabs
 
@@ -22,7 +22,7 @@ fn has_beam(tab: BrowserTab, line: Str, tone: Str) -> Bool {
 const first_post = "160 0 L 160 -160"
 
 test "a red post blocks the runner, and after a flip it's blue and lets them by" {
-  tab = open_tab("/")
+  tab = open_game()
   expect runner_at(tab) == (94.0, 48.0) and has_beam(tab, first_post, "in_front")
   tab.key_down("right")
   wait(1s)
@@ -34,7 +34,7 @@ test "a red post blocks the runner, and after a flip it's blue and lets them by"
 }
 
 test "a flip moves no line, nor the runner, nor the camera, and a second one undoes it" {
-  tab = open_tab("/")
+  tab = open_game()
   tab.press("f")
   hold(tab, "right", 1300ms)
   wait(200ms)
@@ -53,7 +53,7 @@ test "a flip moves no line, nor the runner, nor the camera, and a second one und
 }
 
 test "holding the flip key flips once, and the browser keeps Ctrl+F" {
-  tab = open_tab("/")
+  tab = open_game()
   tab.key_down("f")
   tab.key_repeat("f")
   tab.key_up("f")
@@ -63,7 +63,7 @@ test "holding the flip key flips once, and the browser keeps Ctrl+F" {
 }
 
 test "space jumps, and up climbs the nearest post" {
-  tab = open_tab("/")
+  tab = open_game()
   tab.press("space")
   wait(350ms)
   expect runner_at(tab).1.is_near(48.0 + 84.0, 1.0)
@@ -73,7 +73,7 @@ test "space jumps, and up climbs the nearest post" {
 }
 
 test "the later of two opposite keys wins, until it's let go" {
-  tab = open_tab("/")
+  tab = open_game()
   tab.key_down("d")
   wait(1s)
   hold(tab, "left", 400ms)
@@ -83,7 +83,7 @@ test "the later of two opposite keys wins, until it's let go" {
 }
 
 test "a key that's down when the player leaves the tab doesn't stay down" {
-  tab = open_tab("/")
+  tab = open_game()
   tab.press("f")
   tab.key_down("right")
   wait(300ms)

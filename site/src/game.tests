@@ -1,10 +1,10 @@
-import test_tabs { css, open_tab, wait }
-import ./helpers { finish_first_level, runner_at }
+import test_tabs { css, wait }
+import ./helpers { finish_first_level, open_game, runner_at }
 
 with test_tabs
 
 test "Show me plays each level to its exit, and sets no record" {
-  tab = open_tab("/")
+  tab = open_game()
   tab.set_frame_rate(10)
   for number in 1..=levels.all.size {
     tab.press("l")
@@ -19,7 +19,7 @@ test "Show me plays each level to its exit, and sets no record" {
 }
 
 test "a move during Show me starts the level over, so the player can't finish its run" {
-  tab = open_tab("/")
+  tab = open_game()
   tab.press("h")
   wait(3s)
   expect runner_at(tab).0 > 900.0 and tab.is_visible(css(".showing"))
@@ -28,7 +28,7 @@ test "a move during Show me starts the level over, so the player can't finish it
 }
 
 test "after Show me, the player's own run counts" {
-  tab = open_tab("/")
+  tab = open_game()
   tab.click("Show me")
   wait(5s)
   tab.click("Your turn")

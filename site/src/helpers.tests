@@ -1,4 +1,16 @@
-import test_tabs { BrowserTab, css, wait }
+import test_tabs { BrowserTab, css, open_blank_tab, wait }
+
+// The simulated browser has no sound, so a test that isn't muted has to run in Chromium, slowly.
+pub fn visit_muted(tab: BrowserTab) {
+  tab.visit("/")
+  tab.press("m")
+}
+
+pub fn open_game() -> BrowserTab {
+  tab = open_blank_tab()
+  visit_muted(tab)
+  tab
+}
 
 pub fn hold(tab: BrowserTab, key: Str, time: Duration) {
   tab.key_down(key)

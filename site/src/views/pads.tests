@@ -1,5 +1,5 @@
 import test_tabs { BrowserTab, css, open_blank_tab, wait }
-import ../helpers { runner_at }
+import ../helpers { runner_at, visit_muted }
 
 with test_tabs
 
@@ -9,7 +9,7 @@ fn open_phone() -> BrowserTab {
   tab = open_blank_tab()
   tab.add_touch_screen()
   tab.resize(390, 800)
-  tab.visit("/")
+  visit_muted(tab)
   tab.set_frame_rate(20)
   wait(100ms)
   tab

@@ -1,10 +1,10 @@
-import test_tabs { css, open_tab, role, wait }
-import ../helpers { finish_first_level, hold, runner_at }
+import test_tabs { css, wait }
+import ../helpers { finish_first_level, hold, open_game, runner_at }
 
 with test_tabs
 
 test "a finished level is remembered, and the next visit starts at the one after it" {
-  tab = open_tab("/")
+  tab = open_game()
   finish_first_level(tab)
   tab.reload()
   expect tab.texts(css(".caption")) == ["Fig. 2. Down Is Toward You"]
@@ -14,7 +14,7 @@ test "a finished level is remembered, and the next visit starts at the one after
 }
 
 test "a slower run adds its sparks to the record, and leaves the best time" {
-  tab = open_tab("/")
+  tab = open_game()
   tab.store(:local, "progress", `{"records":{"The Underpass":{"ticks":240,"sparks":1}}}`)
   finish_first_level(tab)
   expect tab.texts(css(".results dd"))[..2] == ["3.6 s", "2.0 s"]
@@ -24,7 +24,7 @@ test "a slower run adds its sparks to the record, and leaves the best time" {
 }
 
 test "the game can be played when its storage is damaged and full" {
-  tab = open_tab("/")
+  tab = open_game()
   tab.store(:local, "progress", "nonsense")
   tab.set_storage_full(true)
   tab.reload()
@@ -33,7 +33,7 @@ test "the game can be played when its storage is damaged and full" {
 }
 
 test "a late jump doesn't skip the results, and Enter goes on once they've shown" {
-  tab = open_tab("/")
+  tab = open_game()
   finish_first_level(tab)
   tab.press("space")
   wait(2s)
@@ -43,7 +43,7 @@ test "a late jump doesn't skip the results, and Enter goes on once they've shown
 }
 
 test "after a button or a dialog has been used, the space bar still jumps" {
-  tab = open_tab("/")
+  tab = open_game()
   tab.click("All figures")
   tab.click(css(".name", text: "Fig. 5. Slalom"))
   match each("pick", "restart", "help") {
@@ -61,7 +61,7 @@ test "after a button or a dialog has been used, the space bar still jumps" {
 }
 
 test "a dialog stops the runner and the clock, even in midair" {
-  tab = open_tab("/")
+  tab = open_game()
   tab.press("space")
   wait(200ms)
   tab.press("?")
@@ -74,7 +74,7 @@ test "a dialog stops the runner and the clock, even in midair" {
 }
 
 test "R starts over, with the clock and the sparks put back" {
-  tab = open_tab("/")
+  tab = open_game()
   tab.press("f")
   hold(tab, "right", 1200ms)
   expect tab.attribute(css(".sparks"), "aria-label") == "1 of 3 sparks"

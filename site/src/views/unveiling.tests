@@ -1,10 +1,10 @@
-import test_tabs { css, open_blank_tab, open_tab, wait }
-import ../helpers { finish_first_level, lines_of, runner_at }
+import test_tabs { css, open_blank_tab, wait }
+import ../helpers { finish_first_level, lines_of, open_game, runner_at, visit_muted }
 
 with test_tabs
 
 test "at the exit, the same drawing turns, and a leap that was hidden opens out" {
-  tab = open_tab("/")
+  tab = open_game()
   finish_first_level(tab)
   expect lines_of(tab, ".edges").size == 68 and lines_of(tab, ".edges").has("160 -160 L 320 -160")
   [leap] = lines_of(tab, "path.leaps") else panic("there should be one leap")
@@ -19,7 +19,7 @@ test "at the exit, the same drawing turns, and a leap that was hidden opens out"
 }
 
 test "the results say how the run went, and the level can be run again" {
-  tab = open_tab("/")
+  tab = open_game()
   finish_first_level(tab)
 
   // There are 1,046 pixels across, an arc that adds 61, and a ramp of 80, at 160 pixels to 7 m.
@@ -32,7 +32,7 @@ test "the results say how the run went, and the level can be run again" {
 }
 
 test "dragging turns the scaffold, and it stays where it's left" {
-  tab = open_tab("/")
+  tab = open_game()
   finish_first_level(tab)
   wait(4s)
   tab.point_at(css(".solid"), 300.0, 200.0)
@@ -51,7 +51,7 @@ test "dragging turns the scaffold, and it stays where it's left" {
 test "with reduced motion, the scaffold is already turned, and keeps still" {
   tab = open_blank_tab()
   tab.set_reduced_motion(true)
-  tab.visit("/")
+  visit_muted(tab)
   finish_first_level(tab)
   edges = lines_of(tab, ".edges")
   wait(2s)
