@@ -3,10 +3,10 @@
 import ../rules/level { Bounds }
 import ./pen { Spot, pixels }
 
-const least_width = 600.0
-const least_height = 600.0
-const side_margin = 160.0
-const top_margin = 170.0
+const least_width = 720.0
+const least_height = 720.0
+const side_margin = 200.0
+const top_margin = 190.0
 
 // The size of the window, in the drawing's pixels.
 pub data Frame { width: F64, height: F64 }

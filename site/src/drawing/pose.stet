@@ -91,7 +91,11 @@ pub fn Pose.scarf_path(self, ticks: Int) -> Text {
   var end = @neck(), spots: List<Spot> = [@neck().moved(2.5, 0.5), @neck()]
   for fold in 0..6 {
     flutter = (F64(ticks) / 5.0 - F64(fold) * 1.3).sin() * 0.45
-    end = reach_from(end, -0.75 + @wind * (flutter - 0.85), 2.6 + 1.8 * @wind)
+    end = reach_from(
+      end,
+      -1.6 + @wind * flutter + (1.0 - @wind) * 0.28 * F64(fold),
+      2.8 + 1.6 * @wind,
+    )
     spots.push(end)
   }
 

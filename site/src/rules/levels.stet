@@ -192,7 +192,7 @@ fn near_corner() -> Level {
     solution: [
       :right_to(250), :flip, :right_to(600), :flip, :right_to(1050), :flip, :right_to(1750), :flip,
       :right_to(1890), :up_to(520), :left_to(1620), :flip, :jump, :left_to(1230), :flip,
-      :left_to(1160), :jump, :left_to(740), :flip, :left_to(500), :flip, :left_to(430), :jump,
+      :left_to(1160), :jump, :left_to(660), :flip, :left_to(500), :flip, :left_to(430), :jump,
       :left_to(200), :left_to(-136),
     ],
   }

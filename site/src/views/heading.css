@@ -6,9 +6,11 @@
   align-items: start;
   gap: 0.25rem 1.5rem;
   padding: clamp(0.6rem, 3vh, 1.75rem) clamp(1rem, 4vw, 4rem);
+  background: linear-gradient(var(--paper) 62%, transparent);
   pointer-events: none;
 }
 
+:global(.dark) .heading { background: none }
 h1 { margin: 0; font: clamp(1.1rem, 3.2vh, 1.6rem) / 1.15 var(--font-heading); transition: font-size 500ms }
 .cover h1 { font-size: clamp(1.6rem, min(4.6vw, 8vh), 4.5rem) }
 .near { color: var(--front) }
@@ -27,13 +29,14 @@ h1 { margin: 0; font: clamp(1.1rem, 3.2vh, 1.6rem) / 1.15 var(--font-heading); t
 
 .legend {
   position: absolute;
-  inset: auto 0 clamp(0.5rem, 3vh, 2rem);
+  inset: auto 0 0;
   display: flex;
   flex-wrap: wrap;
   justify-content: center;
   gap: 0.5rem 2rem;
   margin: 0;
-  padding: 0;
+  padding: clamp(0.5rem, 2.5vh, 2rem) 0;
+  background: linear-gradient(transparent, var(--paper) 35%);
   font: italic 1.15rem var(--font-heading);
 }
 
@@ -54,7 +57,10 @@ kbd {
 kbd.flip { background: var(--front); color: #fff }
 
 @media (max-width: 640px) {
+  .heading { align-items: center; column-gap: 0 }
   hgroup { grid-column: 1 / -1 }
+  .score { gap: 0; font-size: 1rem }
+  .tools { margin-inline-end: -0.6rem }
 }
 
 @media (pointer: coarse) {

@@ -47,3 +47,12 @@ test "a thumb can slide to another direction, and a canceled touch lets go" {
   wait(1s)
   expect 80.0 < runner_at(tab).1 < 120.0
 }
+
+test "the toolbar and the pads fit on a small phone" {
+  tab = open_phone()
+  tab.resize(360, 640)
+  for target in ["Show me", "How to play", "Flip", "Jump", cross] {
+    box = tab.bounding_box(target)
+    expect 0.0 <= box.x and box.x + box.width <= 360.0 and box.y + box.height <= 640.0
+  }
+}

@@ -4,7 +4,7 @@
 .face-near { fill: #d9a441; fill-opacity: 0.06 }
 .face-side { fill: #3d2a10; fill-opacity: 0.12 }
 .face-lid { fill: #d98f10; fill-opacity: 0.17 }
-.note { font: italic 18px var(--font-heading); fill: var(--faded-ink); text-anchor: middle }
+.note { font: italic 20px var(--font-heading); fill: var(--faded-ink); text-anchor: middle }
 
 .wires { fill: none; color: var(--ink); --thickness: 4px; transition: color 140ms }
 .wires.in_front { color: var(--front); --thickness: 6.5px }
@@ -27,7 +27,7 @@
 .outline { stroke: var(--paper); stroke-width: 7 }
 .body { stroke: var(--ink); stroke-width: 3.8 }
 .head { fill: var(--ink); stroke: var(--paper); stroke-width: 1.5 }
-.scarf { stroke: var(--gold); stroke-width: 4 }
+.scarf { stroke: #e89400; stroke-width: 3.2 }
 .ripple { stroke: var(--ink); stroke-width: 2; opacity: 0; translate: 0 -22px }
 .prompt path { fill: var(--ink); stroke: var(--paper); stroke-width: 2 }
 .prompt text { fill: var(--paper); font: bold 14px var(--font-sans); text-anchor: middle }
