@@ -93,3 +93,32 @@ test "a key that's down when the player leaves the tab doesn't stay down" {
   wait(1s)
   expect 150.0 < runner_at(tab).0 < 200.0
 }
+
+test "a ramp's arrow points to its near end, and the shaded face is the near one" {
+  tab = open_game()
+
+  // The first ramp's middle is at (32, -24). Its sheet is the fifth from either end.
+  arrows = ".wires:nth-of-type(5) .arrows"
+  expect lines_of(tab, arrows)[0].starts_with("25.6 -19.2 ")
+  expect tab.count(css(".face-near[d='M0 0L480 0L480 -160L0 -160']")) == 1
+  tab.press("f")
+  expect lines_of(tab, arrows)[0].starts_with("38.4 -28.8 ")
+  expect tab.count(css(".face-near[d='M64 -48L544 -48L544 -208L64 -208']")) == 1
+}
+
+test "a runner who misses the jump comes back to the last rail" {
+  tab = open_game()
+  tab.press("f")
+  hold(tab, "right", 2s)
+  expect runner_at(tab).1 < 0.0
+  wait(1s)
+  (x, y) = runner_at(tab)
+  expect x.is_near(384.0, 3.0) and y == 48.0
+}
+
+test "random clicks and keys never break the page" {
+  set_time_limit(120s)
+  tab = open_game()
+  tab.set_frame_rate(10)
+  tab.run_random_steps(40)
+}

@@ -55,6 +55,10 @@ pub fn Attempt.flip(edit self) {
   claim @beams == (old @beams).map(beam => beam.flipped())
   claim @runner.point() == (old @runner).point().flipped()
 
+  // A flip is always safe to try: it costs no time and no spark, and never ends the attempt.
+  claim @ticks == old @ticks and @falls == old @falls and @is_finished == old @is_finished
+  claim @sparks_left == old @sparks_left
+
   @reading = @reading.other()
   @beams = @beams.map(beam => beam.flipped())
   @runner = @runner.flipped()
@@ -77,6 +81,9 @@ pub fn Attempt.ask_to_jump(edit self) {
 }
 
 pub fn Attempt.tick(edit self, push: Steering) -> Happening? {
+  // Only a flip changes the scaffold.
+  claim @beams == old @beams and @reading == old @reading
+
   // The clock doesn't start until the player does.
   is_waiting = @ticks == 0 and push == Steering {} and @runner.jump_wanted_ticks == 0
   if @is_finished or is_waiting { return none }

@@ -1,4 +1,6 @@
 import ./block { Block }
+import ./levels
+import ./pilot
 
 const pair = Block { x: 0, y: 0, layer: 1, wide: 2 }
 const right = Steering { x: 1 }
@@ -67,4 +69,61 @@ test "a landing at another depth is a leap, and a flip isn't" {
   _ = attempt.hold(90, Steering {})
   leaps = attempt.route.marks.filter(mark => mark.is_leap)
   expect leaps.map(mark => (mark.at.y, mark.at.depth)) == [(48 * 120, 320 * 120)]
+}
+
+type Move = steer(Steering, u8) | jump | flip
+
+// An attempt that has followed its level's solution for a while, so that play can start anywhere.
+fn partway(level_number: u8, ticks: u16) -> Attempt {
+  chosen = levels.all[Int(level_number) % levels.all.size]
+  var attempt = Attempt(chosen), cues = copy chosen.solution
+  for _ in 0..Int(ticks) % 900 {
+    push = pilot.follow(edit cues, edit attempt)
+    _ = attempt.tick(push)
+  }
+
+  attempt
+}
+
+// Which side of the line through a and b a point is drawn on: 1, -1, or 0 if it's on the line.
+fn side_of(a: Point, b: Point, point: Point) -> Int {
+  ((b.x - a.x) * (point.y - a.y) - (b.y - a.y) * (point.x - a.x)).sign()
+}
+
+// This is worked out apart from crossing.stet, so that the two can't share a mistake.
+fn passes_behind(from: Point, to: Point, beam: Beam) -> Bool {
+  (a, b) = (beam.start, beam.end())
+  max(a.depth, b.depth) < min(from.depth, to.depth)
+    and side_of(a, b, from) != 0
+    and side_of(a, b, from) != side_of(a, b, to)
+    and side_of(from, to, a) * side_of(from, to, b) < 0
+}
+
+fn expect_fair_tick(edit attempt: Attempt, push: Steering) {
+  before = attempt.runner
+  if attempt.tick(push) == :fell { return }
+  (from, to) = (before.point(), attempt.runner.point())
+  expect (to.x - from.x).abs() <= 805 and (to.y - from.y).abs() <= 1000
+
+  :on_beam(footing) = attempt.runner.stance else return
+  expect attempt.beams.has(footing.beam) and footing.beam.has_step(footing.step)
+  if before.stance is :on_beam(_) {
+    expect not attempt.beams.any(beam => passes_behind(from, to, beam))
+  }
+}
+
+test "in any play, the runner moves smoothly, on real beams, and never through one in front" (
+  level_number: u8,
+  ticks: u16,
+  moves: List<Move>,
+) {
+  set_time_limit(120s)
+  var attempt = partway(level_number, ticks)
+  for move in moves {
+    match move {
+      :steer(push, count) => for _ in 0..count { expect_fair_tick(edit attempt, push) }
+      :jump => attempt.ask_to_jump()
+      :flip => attempt.flip()
+    }
+  }
 }

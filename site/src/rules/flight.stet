@@ -46,10 +46,15 @@ pub fn Flight.fly(edit self, beams: [Beam], steering: Steering) -> Footing? {
 }
 
 // In the air, a post is a wall if it's in front of the runner and level with their feet.
-pub fn is_wall(beam: Beam, runner: Point) -> Bool {
+fn is_wall(beam: Beam, runner: Point) -> Bool {
   beam.axis == :post
     and beam.start.depth < runner.depth
     and beam.start.y <= runner.y <= beam.end().y
+}
+
+// There's no wall that a flip doesn't open.
+pub proof fn a_flip_opens_every_wall(beam: Beam, runner: Point) {
+  claim not (is_wall(beam, runner) and is_wall(beam.flipped(), runner.flipped()))
 }
 
 // The x that a runner in the air gets to, who tries to go sideways to `to`.
