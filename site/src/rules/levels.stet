@@ -22,7 +22,7 @@ fn underpass() -> Level {
       Note { x: 250, y: -50, text: "Red is in front of you, and blocks the way." },
       Note { x: 250, y: -78, text: "Flip, and it passes underneath." },
       Note { x: 604, y: 10, text: "Jump!" },
-      Note { x: 980, y: -70, text: "A flip turns every cube, even this one." },
+      Note { x: 980, y: -70, text: "Every cube flips at once." },
     ],
     solution: [
       :right_to(140), :flip, :right_to(520), :jump, :right_to(800), :flip, :right_to(1120), :flip,

@@ -78,7 +78,7 @@ pub view Unveiling(played: Attempt, frame: Frame) {
       angle={@angle}
       seconds={@seconds}
     />
-    <g class="labels" font-size={@wide_shot.frame.height * 15.0 / frame.height} opacity={@turn}>
+    <g class="labels" font-size={@wide_shot.frame.height * 20.0 / frame.height} opacity={@turn}>
       <Label text="start" at={@solid.project(played.route.marks[0].at, @angle)}/>
       <Label text="exit" at={@solid.project(played.level.exit, @angle)}/>
     </g>
