@@ -122,3 +122,11 @@ test "random clicks and keys never break the page" {
   tab.set_frame_rate(10)
   tab.run_random_steps(40)
 }
+
+test "the door and the sparks are drawn where the runner meets them" {
+  tab = open_game()
+  expect tab.attribute(css(".exit"), "transform") == "translate(1204 -108)"
+  for place in ["430 -72", "610 -150", "1060 -84"] {
+    expect tab.count(css(".spark[transform='translate({place})']")) == 1
+  }
+}

@@ -1,3 +1,4 @@
+import ../rules/block { Block }
 import ../rules/crossing { barred_step, find_crossing }
 import ../rules/levels
 
@@ -20,4 +21,10 @@ test "at every crossing, the beam that blocks is painted red and on top, and no 
       }
     }
   }
+}
+
+test "a cube's near square breaks the two lines that pass behind it, and nothing else is broken" {
+  beams = Block { x: 0, y: 0, layer: 0 }.beams()
+  gaps = stack(beams).map(sheet => sheet.gap_path(beams))
+  expect gaps == ["", "", "M51.5 -160L76.5 -160M160 -35.5L160 -60.5"]
 }

@@ -61,6 +61,12 @@ test "the route leaves out a fall" {
   expect attempt.route.marks.map(mark => mark.at) == [Point.from_pixels(30, 0, depth: 160)]
 }
 
+test "a fall keeps the route as far as the rail that the runner comes back to" {
+  var attempt = Attempt(Level { ..course, exit: pair.corner(0, 1, 1) })
+  while attempt.falls == 0 { _ = attempt.tick(right) }
+  expect attempt.route.meters_on_paper().is_near(130.0 / 160.0 * 7.0, 0.65)
+}
+
 test "a landing at another depth is a leap, and a flip isn't" {
   var attempt = Attempt(course)
   _ = attempt.hold(30, right)

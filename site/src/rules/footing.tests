@@ -64,3 +64,10 @@ test "a runner who coasts stops at the edge, and one who pushes goes over" {
   expect after(30, footing, Steering {}) == Footing { beam: front_rail, step: 0 }
   expect not footing.run(beams, Steering { x: -1 })
 }
+
+test "a rush doesn't carry the runner through a post that's just past a corner" {
+  post = Beam { start: Point.from_pixels(161, -80, depth: -160), axis: :post }
+  footing =
+    after(5, Footing { beam: front_rail, step: 3830, speed: 160 }, right, on: beams + [post])
+  expect footing.is_blocked and footing.point() == pair.corner(1, 0, 0)
+}

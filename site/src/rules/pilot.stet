@@ -4,7 +4,7 @@ import ./space { Point, units_per_pixel }
 import ./steering { Steering }
 
 // The numbers are places on the page, in pixels.
-pub type Cue = right_to(Int) | left_to(Int) | up_to(Int) | down_to(Int) | jump | flip
+pub type Cue = right_to(Int) | left_to(Int) | up_to(Int) | jump | flip
 
 // Carries out the cues that are due, and returns the way to steer for the next tick.
 pub fn follow(edit cues: List<Cue>, edit played: Attempt) -> Steering {
@@ -24,7 +24,6 @@ fn steering_for(cue: Cue, at: Point) -> Steering? {
     :right_to(x) if at.x < x * units_per_pixel => Steering { x: 1 }
     :left_to(x) if at.x > x * units_per_pixel => Steering { x: -1 }
     :up_to(y) if at.y < y * units_per_pixel => Steering { y: 1 }
-    :down_to(y) if at.y > y * units_per_pixel => Steering { y: -1 }
     else => none
   }
 }

@@ -1,5 +1,5 @@
 import test_tabs { css, open_blank_tab, wait }
-import ../helpers { finish_first_level, lines_of, open_game, runner_at, visit_muted }
+import ../helpers { finish_first_level, lines_of, numbers_in, open_game, runner_at, visit_muted }
 
 with test_tabs
 
@@ -13,8 +13,11 @@ test "at the exit, the same drawing turns, and a leap that was hidden opens out"
 
   wait(4s)
   expect not lines_of(tab, ".edges").has("160 -160 L 320 -160")
-  turned = lines_of(tab, "path.leaps")[0]
-  expect turned.cut_text(" L ").1 != turned.cut_text(" L ").0
+
+  // After three flips the leap is away from the player, and far things swing to the right.
+  [from_x, _, to_x, _] =
+    numbers_in(lines_of(tab, "path.leaps")[0].replace(" L", "")) else panic("not a line")
+  expect to_x > from_x + 300.0
   expect lines_of(tab, ".stretches").size == 2
 }
 
