@@ -38,16 +38,16 @@ pub fn Frame.follow(self, runner: Spot, bounds: Bounds) -> Shot {
   Shot { center, frame: self }
 }
 
-// Shows all of the spots, in the part of the window that's above the results.
-pub fn Frame.fit(self, spots: [Spot]) -> Shot {
+// At a zoom of 1, this shows all of the spots in the part of the window that's above the results.
+pub fn Frame.fit(self, spots: [Spot], zoom: F64) -> Shot {
   var low = spots[0], high = spots[0]
   for spot in spots {
     low = Spot { x: min(low.x, spot.x), y: min(low.y, spot.y) }
     high = Spot { x: max(high.x, spot.x), y: max(high.y, spot.y) }
   }
 
-  zoom = max((high.x - low.x) / (0.88 * @width), (high.y - low.y) / (0.58 * @height))
-  frame = Frame { width: @width * zoom, height: @height * zoom }
+  scale = max((high.x - low.x) / (0.88 * @width), (high.y - low.y) / (0.58 * @height)) / zoom
+  frame = Frame { width: @width * scale, height: @height * scale }
   Shot { center: low.toward(high, 0.5).moved(0.0, 0.07 * frame.height), frame }
 }
 

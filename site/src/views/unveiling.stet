@@ -1,5 +1,6 @@
 // At the exit, the paper falls away and the scaffold turns, to show the route in three dimensions.
 import math { pi }
+import extra/gestures { Motion, Pointers }
 import ../drawing/camera { Frame }
 import ../drawing/faces { visible_faces }
 import ../drawing/pen { Spot, path_through, spot_of }
@@ -23,7 +24,8 @@ pub view Unveiling(played: Attempt, frame: Frame) {
   var seconds = 0.0
   var sway = -0.8
   var dragged: Angle? = none
-  var is_held = false
+  var zoom = 1.0
+  var pointers = Pointers()
   live solid = Turntable(played.level, played.reading)
   live turn = ease(@seconds, 0.9, 3.9)
   live angle = Angle {
@@ -34,7 +36,7 @@ pub view Unveiling(played: Attempt, frame: Frame) {
 
   live corners = played.level.blocks.flat_map(cubes => cubes.outer_corners())
   live close_shot = frame.follow(spot_of(played.runner.point()), played.level.bounds())
-  live wide_shot = frame.fit(@corners.map(corner => @solid.project(corner, @angle)))
+  live wide_shot = frame.fit(@corners.map(corner => @solid.project(corner, @angle)), @zoom)
 
   task keep_turning {
     if Window.matches_media("(prefers-reduced-motion: reduce)") {
@@ -52,12 +54,12 @@ pub view Unveiling(played: Attempt, frame: Frame) {
     }
   }
 
-  fn drag(pointer: PointerEvent) {
-    if not @is_held { return }
+  fn follow(motion: Motion) {
+    @zoom = (@zoom * motion.scale).clamp(1.0, 3.0)
     so_far = @dragged else Angle {}
     @dragged = Angle {
-      yaw: so_far.yaw - pointer.dx * radians_per_pixel,
-      pitch: (so_far.pitch + pointer.dy * radians_per_pixel).clamp(-1.6, 1.1),
+      yaw: so_far.yaw - motion.dx * radians_per_pixel,
+      pitch: (so_far.pitch + motion.dy * radians_per_pixel).clamp(-1.6, 1.1),
     }
   }
 
@@ -66,10 +68,11 @@ pub view Unveiling(played: Attempt, frame: Frame) {
     viewBox={@close_shot.toward(@wide_shot, ease(@seconds, 0.0, 1.4)).view_box()}
     role="img"
     aria-label="The scaffold in three dimensions, with your route through it"
-    on.pointerdown={@is_held = event.button == 0}
-    on.pointermove={drag(event)}
-    on.pointerup={@is_held = false}
-    on.pointercancel={@is_held = false}
+    on.pointerdown={@pointers.press(event)}
+    on.pointermove={if @pointers.move(event) is some(motion) { follow(motion) }}
+    on.pointerup={@pointers.lift(event)}
+    on.pointercancel={@pointers.cancel(event)}
+    on.wheel.prevent={follow(gestures.wheel(event, always_zooms: true))}
   >
     <Cubes course={played.level} solid={@solid} angle={@angle}/>
     <Route

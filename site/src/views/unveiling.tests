@@ -1,4 +1,4 @@
-import test_tabs { css, open_blank_tab, wait }
+import test_tabs { BrowserTab, css, open_blank_tab, wait }
 import ../helpers { finish_first_level, lines_of, numbers_in, open_game, runner_at, visit_muted }
 
 with test_tabs
@@ -38,15 +38,15 @@ test "dragging turns the scaffold, and it stays where it's left" {
   tab = open_game()
   finish_first_level(tab)
   wait(4s)
-  tab.point_at(css(".solid"), 300.0, 200.0)
+  tab.point_at(css(".game"), 300.0, 200.0)
   tab.pointer_down()
-  tab.point_at(css(".solid"), 310.0, 200.0)
+  tab.point_at(css(".game"), 310.0, 200.0)
   before = lines_of(tab, ".edges")
-  tab.point_at(css(".solid"), 400.0, 250.0)
+  tab.point_at(css(".game"), 400.0, 250.0)
   tab.pointer_up()
   after = lines_of(tab, ".edges")
   expect after != before
-  tab.point_at(css(".solid"), 100.0, 100.0)
+  tab.point_at(css(".game"), 100.0, 100.0)
   wait(1s)
   expect lines_of(tab, ".edges") == after
 }
@@ -59,4 +59,23 @@ test "with reduced motion, the scaffold is already turned, and keeps still" {
   edges = lines_of(tab, ".edges")
   wait(2s)
   expect lines_of(tab, ".edges") == edges and not edges.has("160 -160 L 320 -160")
+}
+
+fn view_width(tab: BrowserTab) -> F64 {
+  numbers_in(tab.attribute(css(".solid"), "viewBox") else panic("no viewBox"))[2]
+}
+
+test "spreading two fingers zooms in" {
+  set_time_limit(120s)
+  tab = open_blank_tab()
+  tab.add_touch_screen()
+  tab.set_reduced_motion(true)
+  visit_muted(tab)
+  finish_first_level(tab)
+  before = view_width(tab)
+  tab.finger_down(css(".game"), 300.0, 250.0)
+  tab.finger_down(css(".game"), 400.0, 250.0, finger: 2)
+  tab.finger_move(css(".game"), 250.0, 250.0)
+  tab.finger_move(css(".game"), 450.0, 250.0, finger: 2)
+  expect view_width(tab).is_near(before / 2.0, 1.0)
 }
