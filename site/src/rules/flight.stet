@@ -1,5 +1,5 @@
-// Moving through the air. A runner keeps the depth that they took off at, and lands on any rail
-// that's under their feet on the page, however near or far it is.
+// Moving through the air. A runner keeps the depth that they took off at, and lands on the first
+// rail that's under their feet on the page, however near or far it is.
 import ./crossing { is_between, is_just_ahead, reaches, stop_short }
 import ./footing { Footing }
 import ./space { Beam, Point, units_per_pixel }
@@ -37,7 +37,9 @@ pub fn Flight.fly(edit self, beams: [Beam], steering: Steering) -> Footing? {
   @is_blocked = x != from.x + @x_speed
   @at = Point { x, y: from.y + @y_speed, depth: from.depth }
 
-  floor = try beams.filter(beam => catches(beam, from, @at)).min_by(beam => beam.start.depth)
+  // A fast fall can come to several rails in one tick. The highest is first, and then the nearest.
+  rails = beams.filter(beam => catches(beam, from, @at))
+  floor = try rails.min_by(rail => (-rail.start.y, rail.start.depth))
   Footing {
     beam: floor,
     step: (x - floor.start.x) / floor.axis.dx,

@@ -1,0 +1,21 @@
+fn rail_at(y: Int, depth: Int) -> Beam {
+  Beam { start: Point.from_pixels(0, y, depth: depth), axis: :rail }
+}
+
+// One tick at full speed goes from y = 5 pixels to a little below -3.
+fn rail_that_catches(rails: [Beam]) -> Beam? {
+  var flight = Flight { at: Point.from_pixels(80, 5), x_speed: 0, y_speed: -fastest_fall }
+  flight.fly(rails, Steering {})?.beam
+}
+
+test "of two rails that one tick comes down to, the upper one catches the runner, however far it is" {
+  (far, near) = (rail_at(4, 160), rail_at(0, -160))
+  expect rail_that_catches([far, near]) == far
+  expect rail_that_catches([near, far]) == far
+  expect rail_that_catches([near, far, far.flipped()]) == far.flipped()
+}
+
+test "a rail catches feet that are level with it, but not those below it or still above it" {
+  expect rail_that_catches([rail_at(5, 0)]) == rail_at(5, 0)
+  expect rail_that_catches([rail_at(6, 0), rail_at(-4, 0)]) is none
+}
