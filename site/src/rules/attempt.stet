@@ -125,7 +125,7 @@ fn Attempt.meet_level(edit self) -> Happening? {
 
   if is_touching(feet, Point { ..@level.exit, y: @level.exit.y + waist_height }) {
     @is_finished = true
-    @route.mark(@level.exit)
+    @route.finish(@runner.stance.converted(@reading), @level.exit)
     return :finished
   }
 

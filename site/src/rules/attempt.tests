@@ -77,6 +77,44 @@ test "a landing at another depth is a leap, and a flip isn't" {
   expect leaps.map(mark => (mark.at.y, mark.at.depth)) == [(48 * 120, 320 * 120)]
 }
 
+// Figure 1, played by its solution until the runner is 104 pixels from the door.
+fn near_first_door() -> Attempt {
+  var attempt = Attempt(levels.all[0]), cues = copy levels.all[0].solution
+  while attempt.runner.point().x < 1100 * units_per_pixel {
+    push = pilot.follow(edit cues, edit attempt)
+    _ = attempt.tick(push)
+  }
+
+  attempt
+}
+
+test "a jump into a door at another depth is a leap" {
+  var attempt = near_first_door()
+  attempt.ask_to_jump()
+  expect attempt.hold(200, right).last() == :finished
+  [_, last_leap] = attempt.route.leaps() else panic("there should be two leaps")
+  expect last_leap == [-480, -320].map(depth => Point.from_pixels(1204, 108, depth: depth))
+}
+
+test "a run up the ramp to the door isn't a leap" {
+  var attempt = near_first_door()
+  expect attempt.hold(200, right) == [:finished]
+  expect attempt.route.leaps().size == 1
+}
+
+test "a jump into a door at the same depth isn't a leap" {
+  var attempt = Attempt(Level { ..course, exit: Point.from_pixels(30, 100, depth: 160) })
+  attempt.ask_to_jump()
+  expect attempt.hold(60, Steering {}) == [:jumped, :finished]
+  expect attempt.route.leaps() == []
+}
+
+test "a run into a door that only looks as if it's on the runner's rail is a leap" {
+  var attempt = Attempt(Level { ..course, exit: Point.from_pixels(320, 0, depth: 800) })
+  expect attempt.hold(200, right).last() == :finished
+  expect attempt.route.leaps() == [[course.exit, attempt.level.exit]]
+}
+
 type Move = steer(Steering, u8) | jump | flip
 
 // An attempt that has followed its level's solution for a while, so that play can start anywhere.

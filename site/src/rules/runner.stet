@@ -1,7 +1,7 @@
 // The runner, who's either on a beam or in the air.
 import ./flight { Flight }
 import ./footing { Footing }
-import ./space { Beam, Point }
+import ./space { Beam, Point, Reading }
 import ./steering { Sign, Steering }
 
 const jump_speed = 500
@@ -11,6 +11,25 @@ const jump_leeway = 12
 
 pub type Stance = on_beam(Footing) | in_air(Flight)
 
+pub fn Stance.point(self) -> Point {
+  match self {
+    :on_beam(footing) => footing.point()
+    :in_air(flight) => flight.at
+  }
+}
+
+pub fn Stance.flipped(self) -> Stance {
+  match self {
+    :on_beam(footing) => :on_beam(footing.flipped())
+    :in_air(flight) => :in_air(flight.flipped())
+  }
+}
+
+// Converts between depths before any flip and depths in this reading, either way.
+pub fn Stance.converted(self, reading: Reading) -> Stance {
+  if reading == :from_above { self } else { @flipped() }
+}
+
 pub data Runner {
   stance: Stance,
   facing: Sign = 1,
@@ -18,12 +37,7 @@ pub data Runner {
   jump_allowed_ticks: Int = 0,
 }
 
-pub fn Runner.point(self) -> Point {
-  match @stance {
-    :on_beam(footing) => footing.point()
-    :in_air(flight) => flight.at
-  }
-}
+pub fn Runner.point(self) -> Point { @stance.point() }
 
 pub fn Runner.is_blocked(self) -> Bool {
   match @stance {
@@ -35,12 +49,7 @@ pub fn Runner.is_blocked(self) -> Bool {
 pub fn Runner.flipped(self) -> Runner {
   claim result.point() == @point().flipped()
 
-  stance: Stance = match @stance {
-    :on_beam(footing) => :on_beam(footing.flipped())
-    :in_air(flight) => :in_air(flight.flipped())
-  }
-
-  Runner { ..self, stance }
+  Runner { ..self, stance: @stance.flipped() }
 }
 
 pub fn Runner.ask_to_jump(edit self) { @jump_wanted_ticks = jump_leeway }

@@ -3,13 +3,14 @@
 // Its depths are those from before any flip. A flip turns the runner over along with the scaffold,
 // so it takes them nowhere on it, and adds nothing to the route.
 import ./block { side, slant_x, slant_y }
+import ./runner { Stance }
 import ./space { Point, units_per_pixel }
 
 const mark_spacing = 14 * units_per_pixel
 const meters_per_side = 7.0
 
 // `is_leap` means that the runner came here straight through depth, by landing on a nearer or a
-// farther rail.
+// farther rail, or by going into a nearer or a farther door.
 pub data Mark { at: Point, is_leap: Bool = false }
 
 pub type Trail { pub readonly marks: List<Mark> }
@@ -23,11 +24,18 @@ pub fn Trail.pass(edit self, at: Point) {
   if (at.x - last.x).abs() + (at.y - last.y).abs() >= mark_spacing { @mark(at) }
 }
 
-pub fn Trail.mark(edit self, at: Point) { @marks.push(Mark { at }) }
+fn Trail.mark(edit self, at: Point) { @marks.push(Mark { at }) }
 
 pub fn Trail.leap(edit self, from_depth: Int, to: Point) {
   @mark(Point { ..to, depth: from_depth })
   @marks.push(Mark { at: to, is_leap: true })
+}
+
+// The door takes a runner who looks near enough, so it may be at any depth from them.
+pub fn Trail.finish(edit self, stance: Stance, exit: Point) {
+  depth = stance.point().depth
+  is_led_there = stance is :on_beam(footing) and footing.beam.has_corner(exit)
+  if is_led_there or depth == exit.depth { @mark(exit) } else { @leap(depth, exit) }
 }
 
 // Forgets the marks that led to a fall.
