@@ -95,17 +95,11 @@ pub fn Attempt.tick(edit self, push: Steering) -> Happening? {
 
   before = @runner
   has_jumped = @runner.tick(@beams, push)
-  @extend_route(before)
+  @route.follow(before.stance.converted(@reading), @runner.stance.converted(@reading))
   @update_checkpoint()
   if @meet_level() is some(happening) { return happening }
   if has_jumped { return :jumped }
   if @runner.is_blocked() and not before.is_blocked() { :bumped } else { none }
-}
-
-fn Attempt.extend_route(edit self, before: Runner) {
-  (from, to) = (@reading.convert(before.point()), @reading.convert(@runner.point()))
-  is_leap = before.stance is :in_air(_) and from.depth != to.depth
-  if is_leap { @route.leap(from.depth, to) } else { @route.pass(to) }
 }
 
 // A fall goes back to where the runner came onto their latest rail, which leaves room for a run-up.

@@ -102,6 +102,12 @@ test "a run up the ramp to the door isn't a leap" {
   expect attempt.route.leaps().size == 1
 }
 
+test "the route keeps its depth up to the foot of a ramp" {
+  var attempt = near_first_door()
+  _ = attempt.hold(200, right)
+  expect attempt.route.marks.any(mark => mark.at == Point.from_pixels(1140, 60, depth: -480))
+}
+
 test "a jump into a door at the same depth isn't a leap" {
   var attempt = Attempt(Level { ..course, exit: Point.from_pixels(30, 100, depth: 160) })
   attempt.ask_to_jump()

@@ -21,6 +21,12 @@ pub data Footing { beam: Beam, step: Int, speed: Int = 0, is_blocked: Bool = fal
 
 pub fn Footing.point(self) -> Point { @beam.at(@step) }
 
+// The corner where a runner who has just turned onto this beam did so.
+pub fn Footing.entrance(self) -> Point {
+  if @speed == 0 { return @point() }
+  if @speed > 0 { @beam.start } else { @beam.end() }
+}
+
 pub fn Footing.flipped(self) -> Footing { Footing { ..self, beam: @beam.flipped() } }
 
 pub fn Footing.is_rushing(self) -> Bool {

@@ -4,7 +4,7 @@
 // so it takes them nowhere on it, and adds nothing to the route.
 import ./block { side, slant_x, slant_y }
 import ./runner { Stance }
-import ./space { Point, units_per_pixel }
+import ./space { Beam, Point, units_per_pixel }
 
 const mark_spacing = 14 * units_per_pixel
 const meters_per_side = 7.0
@@ -18,21 +18,43 @@ pub type Trail { pub readonly marks: List<Mark> }
 
 pub fn Trail.new(start: Point) -> Trail { Trail { marks: [Mark { at: start }] } }
 
+// Adds one tick's move. Each end of a run on a ramp gets a mark, or a piece of the route would cut
+// the corner, and go through depth where there's no ramp.
+pub fn Trail.follow(edit self, before: Stance, after: Stance) {
+  (from, to) = (before.point(), after.point())
+  if ramp_under(before) != ramp_under(after) { @mark(turning_point(from, after)) }
+  if before is :in_air(_) and from.depth != to.depth { @leap(from.depth, to) } else { @pass(to) }
+}
+
+fn ramp_under(stance: Stance) -> Beam? {
+  if stance is :on_beam(footing) and footing.beam.axis == :ramp { footing.beam } else { none }
+}
+
+// Where a runner who was at `from` a tick ago came onto a ramp, or left one.
+fn turning_point(from: Point, after: Stance) -> Point {
+  match after {
+    :on_beam(footing) => footing.entrance()
+    // They've either jumped from where they were, or run on to the end and off it.
+    :in_air(flight) => if flight.at.depth == from.depth { from } else { flight.at }
+  }
+}
+
 // Adds a mark if the last one is far enough behind.
-pub fn Trail.pass(edit self, at: Point) {
+fn Trail.pass(edit self, at: Point) {
   last = @marks[@marks.size - 1].at
   if (at.x - last.x).abs() + (at.y - last.y).abs() >= mark_spacing { @mark(at) }
 }
 
 fn Trail.mark(edit self, at: Point) { @marks.push(Mark { at }) }
 
-pub fn Trail.leap(edit self, from_depth: Int, to: Point) {
+fn Trail.leap(edit self, from_depth: Int, to: Point) {
   @mark(Point { ..to, depth: from_depth })
   @marks.push(Mark { at: to, is_leap: true })
 }
 
 // The door takes a runner who looks near enough, so it may be at any depth from them.
 pub fn Trail.finish(edit self, stance: Stance, exit: Point) {
+  if ramp_under(stance) is not none { @mark(stance.point()) }
   depth = stance.point().depth
   is_led_there = stance is :on_beam(footing) and footing.beam.has_corner(exit)
   if is_led_there or depth == exit.depth { @mark(exit) } else { @leap(depth, exit) }

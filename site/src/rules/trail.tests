@@ -1,4 +1,7 @@
 import ./block { Block }
+import ./footing { Footing }
+import ./runner { Runner }
+import ./steering { Steering }
 
 const cube = Block { x: 0, y: 0, layer: 2 }
 
@@ -19,4 +22,25 @@ test "a leap through depth has no length on paper" {
 
   // The line of sight is slanted, and so is longer than the two cubes' depth by a factor of √1.25.
   expect route.meters_in_space().is_near(15.652, 0.001)
+}
+
+const ramp = Beam { start: cube.corner(1, 0, 0), axis: :ramp, tilt: 10 }
+
+// Holds right for half a second from partway up the ramp, and returns where the route levels out.
+fn leveling_point(step: Int, jump_tick: Int?) -> Point? {
+  var climber = Runner { stance: :on_beam(Footing { beam: ramp, step, speed: 18 }) }
+  var route = Trail(climber.point())
+  for tick in 0..60 {
+    if tick == jump_tick { climber.ask_to_jump() }
+    before = climber.stance
+    _ = climber.tick([ramp], Steering { x: 1 })
+    route.follow(before, climber.stance)
+  }
+
+  route.marks.first_where(mark => mark.at.depth == climber.point().depth)?.at
+}
+
+test "the route levels out just where the runner left a ramp, by its end or by a jump" {
+  expect leveling_point(1700, none) == ramp.end()
+  expect leveling_point(700, 5) == ramp.at(700 + 5 * 18)
 }
