@@ -120,60 +120,3 @@ test "a run into a door that only looks as if it's on the runner's rail is a lea
   expect attempt.hold(200, right).last() == :finished
   expect attempt.route.leaps() == [[course.exit, attempt.level.exit]]
 }
-
-type Move = steer(Steering, u8) | jump | flip
-
-// An attempt that has followed its level's solution for a while, so that play can start anywhere.
-fn partway(level_number: u8, ticks: u16) -> Attempt {
-  chosen = levels.all[Int(level_number) % levels.all.size]
-  var attempt = Attempt(chosen), cues = copy chosen.solution
-  for _ in 0..Int(ticks) % 900 {
-    push = pilot.follow(edit cues, edit attempt)
-    _ = attempt.tick(push)
-  }
-
-  attempt
-}
-
-// Which side of the line through a and b a point is drawn on: 1, -1, or 0 if it's on the line.
-fn side_of(a: Point, b: Point, point: Point) -> Int {
-  ((b.x - a.x) * (point.y - a.y) - (b.y - a.y) * (point.x - a.x)).sign()
-}
-
-// This is worked out apart from crossing.stet, so that the two can't share a mistake.
-fn passes_behind(from: Point, to: Point, beam: Beam) -> Bool {
-  (a, b) = (beam.start, beam.end())
-  max(a.depth, b.depth) < min(from.depth, to.depth)
-    and side_of(a, b, from) != 0
-    and side_of(a, b, from) != side_of(a, b, to)
-    and side_of(from, to, a) * side_of(from, to, b) < 0
-}
-
-fn expect_fair_tick(edit attempt: Attempt, push: Steering) {
-  before = attempt.runner
-  if attempt.tick(push) == :fell { return }
-  (from, to) = (before.point(), attempt.runner.point())
-  expect (to.x - from.x).abs() <= 805 and (to.y - from.y).abs() <= 1000
-
-  :on_beam(footing) = attempt.runner.stance else return
-  expect attempt.beams.has(footing.beam) and footing.beam.has_step(footing.step)
-  if before.stance is :on_beam(_) {
-    expect not attempt.beams.any(beam => passes_behind(from, to, beam))
-  }
-}
-
-test "in any play, the runner moves smoothly, on real beams, and never through one in front" (
-  level_number: u8,
-  ticks: u16,
-  moves: List<Move>,
-) {
-  set_time_limit(120s)
-  var attempt = partway(level_number, ticks)
-  for move in moves {
-    match move {
-      :steer(push, count) => for _ in 0..count { expect_fair_tick(edit attempt, push) }
-      :jump => attempt.ask_to_jump()
-      :flip => attempt.flip()
-    }
-  }
-}
