@@ -2,7 +2,7 @@
 // rail that's under their feet on the page, however near or far it is.
 import ./crossing { is_between, is_just_ahead, reaches, stop_short }
 import ./footing { Footing }
-import ./space { Beam, Point, units_per_pixel }
+import ./space { Axis, Beam, Point, units_per_pixel }
 import ./steering { Steering, approach }
 
 // Speeds are in units per tick, which is the same number as pixels per second.
@@ -40,11 +40,16 @@ pub fn Flight.fly(edit self, beams: [Beam], steering: Steering) -> Footing? {
   // A fast fall can come to several rails in one tick. The highest is first, and then the nearest.
   rails = beams.filter(beam => catches(beam, from, @at))
   floor = try rails.min_by(rail => (-rail.start.y, rail.start.depth))
-  Footing {
-    beam: floor,
-    step: (x - floor.start.x) / floor.axis.dx,
-    speed: @x_speed / floor.axis.dx,
-  }
+  Footing { beam: floor, step: landing_step(beams, floor, x), speed: @x_speed / floor.axis.dx }
+}
+
+// Rounds x down to a step, unless that puts the runner on a post, which they could leave either
+// way.
+fn landing_step(beams: [Beam], floor: Beam, x: Int) -> Int {
+  step = (x - floor.start.x) / Axis.rail.dx
+  rounded = floor.at(step).x
+  is_onto_post = rounded < x and beams.any(beam => beam.axis == :post and beam.start.x == rounded)
+  if is_onto_post { step + 1 } else { step }
 }
 
 // In the air, a post is a wall if it's in front of the runner and level with their feet.

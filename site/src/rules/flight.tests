@@ -19,3 +19,19 @@ test "a rail catches feet that are level with it, but not those below it or stil
   expect rail_that_catches([rail_at(5, 0)]) == rail_at(5, 0)
   expect rail_that_catches([rail_at(6, 0), rail_at(-4, 0)]) is none
 }
+
+test "a runner who comes down a hair's breadth from a post in front stays on their side of it" {
+  post = Beam { start: Point.from_pixels(80, -80, depth: -160), axis: :post }
+  beams = [rail_at(0, 0), post]
+  offset = each(-3, 3)
+  push = Steering { x: -offset.sign() }
+  var flight = Flight {
+    at: Point { x: post.start.x + offset, y: 0, depth: 0 },
+    x_speed: 0,
+    y_speed: 0,
+  }
+
+  var footing = flight.fly(beams, push) else panic("the runner should land")
+  for _ in 0..10 { _ = footing.run(beams, push) }
+  expect footing.is_blocked and (footing.point().x - post.start.x).sign() == offset.sign()
+}

@@ -14,8 +14,19 @@ const twelve_pixels = 1440
 
 // What the referee has had to judge, so that a test can tell that its play reached every rule.
 pub type Sight =
-  barred_on_rail | barred_on_post | barred_on_ramp | underpass | turn | edge
-    | wall | open_wall | landing | choice_of_rails | fall | ramp_piece | leap
+  | barred_on_rail
+  | barred_on_post
+  | barred_on_ramp
+  | underpass
+  | turn
+  | edge
+  | wall
+  | open_wall
+  | landing
+  | choice_of_rails
+  | fall
+  | ramp_piece
+  | leap
 
 pub type Referee {
   pub readonly played: Attempt,
@@ -44,7 +55,11 @@ pub fn Referee.flip(edit self) {
 
 fn Referee.turned(self, beam: Beam) -> Beam {
   if @played.flips % 2 == 0 { return beam }
-  Beam { start: Point { ..beam.start, depth: -beam.start.depth }, axis: beam.axis, tilt: -beam.tilt }
+  Beam {
+    start: Point { ..beam.start, depth: -beam.start.depth },
+    axis: beam.axis,
+    tilt: -beam.tilt,
+  }
 }
 
 pub fn Referee.tick(edit self, push: Steering) {
@@ -96,7 +111,12 @@ fn Referee.judge_run(edit self, before: Footing, push: Steering) {
   var corner = from
   if after.beam != before.beam {
     @sights.add(:turn)
-    corner = if before.beam.has_corner(after.beam.start) { after.beam.start } else { after.beam.end() }
+    corner = if before.beam.has_corner(after.beam.start) {
+      after.beam.start
+    } else {
+      after.beam.end()
+    }
+
     expect before.beam.has_corner(corner)
   }
 
@@ -133,7 +153,9 @@ fn Referee.judge_flight(edit self, before: Runner) {
   posts = @played.beams.filter(it => it.axis == :post and it.start.y <= from.y <= it.end().y)
   walls = posts.filter(post => post.start.depth < from.depth).map(post => post.start.x)
   expect not walls.any(x => from.x < x <= to.x or to.x <= x < from.x)
-  if posts.any(post => min(from.x, to.x) < post.start.x < max(from.x, to.x)) { @sights.add(:open_wall) }
+  if posts.any(post => min(from.x, to.x) < post.start.x < max(from.x, to.x)) {
+    @sights.add(:open_wall)
+  }
 
   rails = @played.beams.filter(
     it => it.axis == :rail and it.start.x <= to.x <= it.end().x and it.start.y <= from.y
@@ -147,7 +169,8 @@ fn Referee.judge_flight(edit self, before: Runner) {
       expect to.depth == from.depth
       expect walls.any(x => 0 < (x - to.x) * flight.x_speed.sign() <= twelve_pixels)
     }
-    :in_air(flight) => expect to == Point { x: from.x + flight.x_speed, y: from.y + flight.y_speed, depth: from.depth }
+    :in_air(flight) => expect to
+      == Point { x: from.x + flight.x_speed, y: from.y + flight.y_speed, depth: from.depth }
   }
 }
 
@@ -167,7 +190,10 @@ fn Referee.judge_landing(edit self, before: Runner, footing: Footing, rails: [Be
 
 fn Referee.judge_route(edit self, old_size: Int, has_leaped: Bool) {
   marks = @played.route.marks[old_size - 1..]
-  if not @played.is_finished { expect marks[1..].count(it => it.is_leap) == if has_leaped { 1 } else { 0 } }
+  if not @played.is_finished {
+    expect marks[1..].count(it => it.is_leap) == if has_leaped { 1 } else { 0 }
+  }
+
   for i in 1..marks.size {
     (from, to) = (marks[i - 1].at, marks[i].at)
     if marks[i].is_leap {
