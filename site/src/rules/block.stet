@@ -1,5 +1,5 @@
 // A scaffold is made of blocks, each of which is a box of wire cubes that share their corners.
-import ./space { Axis, Beam, Point }
+import ./space { Axis, Beam, Point, units_per_pixel }
 
 // The side of a cube, in pixels.
 pub const side = 160
@@ -28,6 +28,8 @@ pub fn Block.outer_corners(self) -> List<Point> {
 }
 
 pub fn Block.beams(self) -> List<Beam> {
+  claim every beam in result { beam.is_regular() and beam.start.y >= @y * units_per_pixel }
+
   var beams = List<Beam>()
   for across in 0..=@wide {
     for up in 0..=@high {

@@ -17,8 +17,32 @@ pub spec fn cross_at(own: Beam, own_step: Int, other: Beam, other_step: Int) -> 
   own.axis != other.axis
     and 0 <= own_step <= own.axis.steps
     and 0 <= other_step <= other.axis.steps
-    and own.start.x + own.axis.dx * own_step == other.start.x + other.axis.dx * other_step
+    and lines_meet_at(own, own_step, other, other_step)
+}
+
+pub spec fn lines_meet_at(own: Beam, own_step: Int, other: Beam, other_step: Int) -> Bool {
+  own.start.x + own.axis.dx * own_step == other.start.x + other.axis.dx * other_step
     and own.start.y + own.axis.dy * own_step == other.start.y + other.axis.dy * other_step
+}
+
+// A Crossing whose steps may be of any size.
+pub spec data Meeting { own_step: Int, other_step: Int }
+
+// Two lines meet only once, so no crossing falls between steps, where the claims would miss it.
+pub proof fn lines_meet_on_whole_steps(own: Beam, other: Beam) {
+  require own.is_regular() and other.is_regular() and own.axis != other.axis
+  claim any at: Meeting { lines_meet_at(own, at.own_step, other, at.other_step) }
+
+  (x, y) = (other.start.x - own.start.x, other.start.y - own.start.y)
+  determinant = own.axis.dx * other.axis.dy - own.axis.dy * other.axis.dx
+  found = Meeting {
+    own_step: (x * other.axis.dy - y * other.axis.dx) / determinant,
+    other_step: (x * own.axis.dy - y * own.axis.dx) / determinant,
+  }
+
+  prove lines_meet_at(own, found.own_step, other, found.other_step) by {
+    cases own.axis, other.axis
+  }
 }
 
 pub fn find_crossing(own: Beam, other: Beam) -> Crossing? {

@@ -1,7 +1,7 @@
 // What a level is made of. Its depths are those that it has before any flip.
 import ./block { Block }
 import ./pilot { Cue }
-import ./space { Beam, Point }
+import ./space { Beam, Point, units_per_pixel }
 
 // A line of advice that's written on the page, centered on x. Its place is in pixels.
 pub data Note { x: Int, y: Int, text: Text }
@@ -17,14 +17,22 @@ pub data Level {
   solution: List<Cue> = [],
 }
 
-pub fn Level.beams(self) -> List<Beam> { @blocks.flat_map(it => it.beams()) }
+pub fn Level.beams(self) -> List<Beam> {
+  claim every beam in result { beam.is_regular() }
+
+  @blocks.flat_map(it => it.beams())
+}
 
 // The part of the page that the scaffold covers, in units.
 pub data Bounds { left: Int, right: Int, bottom: Int, top: Int }
 
 pub fn Level.bounds(self) -> Bounds {
+  claim every beam in @beams() { result.bottom <= beam.start.y }
+
   var bounds = Bounds { left: @start.x, right: @start.x, bottom: @start.y, top: @start.y }
-  for cubes in @blocks {
+  for done, cubes in @blocks {
+    invariant every earlier in @blocks[..done] { bounds.bottom <= earlier.y * units_per_pixel }
+
     (low, high) = (cubes.corner(0, 0, 0), cubes.corner(cubes.wide, cubes.high, cubes.deep))
     bounds.left = min(bounds.left, low.x)
     bounds.right = max(bounds.right, high.x)

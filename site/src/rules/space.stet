@@ -43,6 +43,14 @@ pub table Axis | dx: Int | dy: Int | steps: Int {
 // One edge of a cube. `tilt` is the depth that it gains with each step from its start.
 pub data Beam { start: Point, axis: Axis, tilt: Int = 0 }
 
+// What the rules of movement take for granted: a beam starts on a whole pixel, and only ramps
+// slope.
+pub spec fn Beam.is_regular(self) -> Bool {
+  @start.x % units_per_pixel == 0
+    and @start.y % units_per_pixel == 0
+    and (@axis == :ramp) == (@tilt != 0)
+}
+
 pub fn Beam.at(self, step: Int) -> Point {
   Point {
     x: @start.x + @axis.dx * step,
