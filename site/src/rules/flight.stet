@@ -2,8 +2,8 @@
 // rail that's under their feet on the page, however near or far it is.
 import ./crossing { is_between, is_just_ahead, reaches, stop_short }
 import ./footing { Footing }
-import ./space { Axis, Beam, Point, units_per_pixel }
-import ./steering { Steering, approach }
+import ./space { Axis, Beam, Point, are_regular, units_per_pixel }
+import ./steering { Steering, approach, obeys }
 
 // Speeds are in units per tick, which is the same number as pixels per second.
 const gravity = 12
@@ -23,8 +23,70 @@ pub fn Flight.leaving(footing: Footing) -> Flight {
   Flight { at: footing.point(), x_speed: speed * axis.dx, y_speed: speed * axis.dy }
 }
 
+// The rule for a tick in the air. The runner keeps their depth, never comes to a wall, and goes
+// just where their speed takes them, unless a wall is just ahead.
+pub spec fn is_fair_flight(beams: [Beam], from: Point, after: Flight) -> Bool {
+  (to, wanted_x) = (after.at, from.x + after.x_speed)
+  to.depth == from.depth
+    and to.y == from.y + after.y_speed
+    and is_between(from.x, to.x, wanted_x)
+    and after.is_blocked == (to.x != wanted_x)
+    and (every post in beams {
+      not (walls_off(post, from) and reaches(from.x, to.x, post.start.x))
+    })
+    and (not after.is_blocked or any post in beams {
+      walls_off(post, from) and is_just_ahead(from.x, wanted_x, to.x, post.start.x, wall_clearance)
+    })
+}
+
+// Gravity acts, and the player can steer.
+pub spec fn accelerates(before: Flight, steering: Steering, after: Flight) -> Bool {
+  obeys(-1, before.y_speed, after.y_speed) and obeys(steering.x, before.x_speed, after.x_speed)
+}
+
+pub spec fn walls_off(post: Beam, feet: Point) -> Bool {
+  post.axis == :post
+    and post.start.depth < feet.depth
+    and 0 <= feet.y - post.start.y <= Axis.post.dy * Axis.post.steps
+}
+
+pub spec fn comes_down_to(rail: Beam, from: Point, to: Point) -> Bool {
+  rail.axis == :rail
+    and 0 <= to.x - rail.start.x <= Axis.rail.dx * Axis.rail.steps
+    and to.y < rail.start.y <= from.y
+}
+
+pub spec fn misses_every_rail(beams: [Beam], from: Point, to: Point) -> Bool {
+  every rail in beams { not comes_down_to(rail, from, to) }
+}
+
+// The rule for a landing. Of the rails that a move comes down to, the runner is on the highest, and
+// of those the nearest. They're less than a step from where they came down, and on the same side of
+// every post.
+pub spec fn is_fair_landing(beams: [Beam], from: Point, to: Point, landed: Footing) -> Bool {
+  floor = landed.beam.start
+  x = floor.x + Axis.rail.dx * landed.step
+  landed.is_on(beams)
+    and not landed.is_blocked
+    and comes_down_to(landed.beam, from, to)
+    and (every rail in beams {
+      if comes_down_to(rail, from, to) {
+        rail.start.y < floor.y or (rail.start.y == floor.y and rail.start.depth >= floor.depth)
+      }
+    })
+    and -Axis.rail.dx < x - to.x < Axis.rail.dx
+    and every post in beams { not (post.axis == :post and reaches(to.x, x, post.start.x)) }
+}
+
 // Moves the runner for one tick, and returns their footing if they land.
 pub fn Flight.fly(edit self, beams: [Beam], steering: Steering) -> Footing? {
+  claim accelerates(old self, steering, self)
+  claim is_fair_flight(beams, old @at, self)
+  claim (result is none) == misses_every_rail(beams, old @at, @at)
+  claim if result is some(landed) and are_regular(beams) {
+    is_fair_landing(beams, old @at, @at, landed)
+  }
+
   is_launched = steering.x * @x_speed > air_speed
   if not is_launched {
     @x_speed = approach(@x_speed, steering.x * air_speed, air_control)

@@ -21,6 +21,10 @@ pub data Footing { beam: Beam, step: Int, speed: Int = 0, is_blocked: Bool = fal
 
 pub fn Footing.point(self) -> Point { @beam.at(@step) }
 
+pub spec fn Footing.is_on(self, beams: [Beam]) -> Bool {
+  beams.has(@beam) and 0 <= @step <= @beam.axis.steps
+}
+
 // The corner where a runner who has just turned onto this beam did so.
 pub fn Footing.entrance(self) -> Point {
   if @speed == 0 { return @point() }

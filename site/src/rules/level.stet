@@ -1,7 +1,7 @@
 // What a level is made of. Its depths are those that it has before any flip.
 import ./block { Block }
 import ./pilot { Cue }
-import ./space { Beam, Point, units_per_pixel }
+import ./space { Beam, Point, are_regular, units_per_pixel }
 
 // A line of advice that's written on the page, centered on x. Its place is in pixels.
 pub data Note { x: Int, y: Int, text: Text }
@@ -18,7 +18,7 @@ pub data Level {
 }
 
 pub fn Level.beams(self) -> List<Beam> {
-  claim every beam in result { beam.is_regular() }
+  claim are_regular(result)
 
   @blocks.flat_map(it => it.beams())
 }

@@ -51,6 +51,10 @@ pub spec fn Beam.is_regular(self) -> Bool {
     and (@axis == :ramp) == (@tilt != 0)
 }
 
+pub spec fn are_regular(beams: [Beam]) -> Bool {
+  every beam in beams { beam.is_regular() }
+}
+
 pub fn Beam.at(self, step: Int) -> Point {
   Point {
     x: @start.x + @axis.dx * step,
@@ -62,6 +66,13 @@ pub fn Beam.at(self, step: Int) -> Point {
 pub fn Beam.end(self) -> Point { @at(@axis.steps) }
 
 pub fn Beam.has_step(self, step: Int) -> Bool { 0 <= step <= @axis.steps }
+
+pub spec fn Beam.has_point(self, step: Int, point: Point) -> Bool {
+  0 <= step <= @axis.steps
+    and point.x == @start.x + @axis.dx * step
+    and point.y == @start.y + @axis.dy * step
+    and point.depth == @start.depth + @tilt * step
+}
 
 pub fn Beam.has_corner(self, corner: Point) -> Bool { @start == corner or @end() == corner }
 

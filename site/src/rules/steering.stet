@@ -43,3 +43,8 @@ pub fn choose_branch(beams: [Beam], corner: Point, steering: Steering) -> Branch
 pub fn approach(value: Int, target: Int, rate: Int) -> Int {
   target.clamp(value - rate, value + rate)
 }
+
+// A runner who pushes one way is then going that way, or at least less fast the other way.
+pub spec fn obeys(push: Int, old_speed: Int, speed: Int) -> Bool {
+  (push <= 0 or speed > min(0, old_speed)) and (push >= 0 or speed < max(0, old_speed))
+}
