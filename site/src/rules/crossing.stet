@@ -25,6 +25,12 @@ pub spec fn lines_meet_at(own: Beam, own_step: Int, other: Beam, other_step: Int
     and own.start.y + own.axis.dy * own_step == other.start.y + other.axis.dy * other_step
 }
 
+// The two beams meet at these steps, in depth as well as on the page.
+pub spec fn touch_at(own: Beam, own_step: Int, other: Beam, other_step: Int) -> Bool {
+  lines_meet_at(own, own_step, other, other_step)
+    and own.start.depth + own.tilt * own_step == other.start.depth + other.tilt * other_step
+}
+
 // A Crossing whose steps may be of any size.
 pub spec data Meeting { own_step: Int, other_step: Int }
 
@@ -95,18 +101,10 @@ pub fn travel(beams: [Beam], own: Beam, from: Int, to: Int) -> Int {
   claim is_between(from, result, to)
 
   // The runner never goes through a beam that's in front.
-  claim every other in beams {
-    every at: Crossing {
-      if is_barred(own, at.own_step, other, at.other_step) {
-        not reaches(from, result, at.own_step)
-      }
-    }
-  }
+  claim is_clear(beams, own, from, result)
 
   // Nothing else stops the runner: there's a beam in front, just ahead.
-  claim result == to or any other in beams {
-    barred_step(own, other) is some(bar) and is_just_ahead(from, to, result, bar, clearance)
-  }
+  claim result == to or is_barred_ahead(beams, own, from, to, result)
 
   var reached = to
   for other in beams {
@@ -114,6 +112,25 @@ pub fn travel(beams: [Beam], own: Beam, from: Int, to: Int) -> Int {
   }
 
   reached
+}
+
+// A move along `own` comes to no beam that's in front.
+pub spec fn is_clear(beams: [Beam], own: Beam, from: Int, to: Int) -> Bool {
+  every other in beams {
+    every at: Crossing {
+      if is_barred(own, at.own_step, other, at.other_step) { not reaches(from, to, at.own_step) }
+    }
+  }
+}
+
+// A move along `own` that was stopped at `stop` has a beam in front, just ahead.
+pub spec fn is_barred_ahead(beams: [Beam], own: Beam, from: Int, to: Int, stop: Int) -> Bool {
+  any other in beams {
+    any at: Crossing {
+      is_barred(own, at.own_step, other, at.other_step)
+        and is_just_ahead(from, to, stop, at.own_step, clearance)
+    }
+  }
 }
 
 pub spec fn is_just_ahead(from: Int, to: Int, at: Int, bar: Int, margin: Int) -> Bool {

@@ -1,7 +1,7 @@
 // Running along the beams.
-import ./crossing { travel }
+import ./crossing { is_barred_ahead, is_between, is_clear, touch_at, travel }
 import ./space { Beam, Point }
-import ./steering { Branch, Steering, approach, choose_branch }
+import ./steering { Branch, Steering, approach, choose_branch, obeys }
 
 // A turn that's asked for within 40 pixels of a corner takes the runner to that corner.
 const corner_reach = 960
@@ -37,8 +37,82 @@ pub fn Footing.is_rushing(self) -> Bool {
   not @is_blocked and @speed * @beam.downhill() > Gait.running.top_speed
 }
 
+// The rule for a tick on the scaffold. The runner slides along their beam, or comes to its end, or
+// turns onto another. None of those takes them through a beam in front.
+pub spec fn is_fair_run(beams: [Beam], before: Footing, after: Footing) -> Bool {
+  if after.beam != before.beam {
+    return any turn in [0, before.step, before.beam.axis.steps] {
+      is_fair_turn(beams, before, turn, after)
+    }
+  }
+
+  is_fair_slide(beams, before.step, before.step + after.speed, after)
+    or (after.is_free_at_corner() and is_clear(beams, before.beam, before.step, after.step))
+}
+
+// The runner gets from one step to another, unless there's a beam in front, just ahead.
+pub spec fn is_fair_slide(beams: [Beam], from: Int, to: Int, after: Footing) -> Bool {
+  is_between(from, after.step, to)
+    and is_clear(beams, after.beam, from, after.step)
+    and after.is_blocked == (after.step != to)
+    and (not after.is_blocked or is_barred_ahead(beams, after.beam, from, to, after.step))
+}
+
+// The runner leaves their beam at the step `turn`, where it touches an end of the next. They either
+// stop there, or spend the rest of their speed on that one.
+pub spec fn is_fair_turn(beams: [Beam], before: Footing, turn: Int, after: Footing) -> Bool {
+  entry = if after.speed == 0 { after.step } else { last_step(after.beam, -after.speed) }
+  steps_left = after.speed - (turn - before.step)
+  goal = max(0, min(entry + steps_left, after.beam.axis.steps))
+  is_clear(beams, before.beam, before.step, turn)
+    and touch_at(before.beam, turn, after.beam, entry)
+    and if after.speed == 0 {
+      after.is_free_at_corner()
+    } else {
+      is_fair_slide(beams, entry, goal, after)
+    }
+}
+
+// A runner who pushes along their beam keeps some speed that way, even while they're blocked. The
+// exceptions are a turn that a diagonal asks for, and a post that no other continues.
+pub spec fn keeps_going(
+  beams: [Beam],
+  before: Footing,
+  steering: Steering,
+  after: Footing,
+) -> Bool {
+  is_climbing = before.beam.axis == :post
+  obeys(if is_climbing { steering.y } else { steering.x }, before.speed, after.speed)
+    or (steering.x != 0 and steering.y != 0 and after.beam != before.beam)
+    or (is_climbing and after.is_at_dead_end(beams, steering.y))
+}
+
+// The runner has come to this end of their beam, and nothing goes on from it the same way.
+pub spec fn Footing.is_at_dead_end(self, beams: [Beam], way: Int) -> Bool {
+  way != 0 and @step == last_step(@beam, way) and every next in beams {
+    (next.axis == :post) != (@beam.axis == :post)
+      or not touch_at(@beam, @step, next, last_step(next, -way))
+  }
+}
+
+pub spec fn Footing.is_free_at_corner(self) -> Bool {
+  not @is_blocked and (@step == 0 or @step == @beam.axis.steps)
+}
+
+pub spec fn last_step(beam: Beam, way: Int) -> Int {
+  if way > 0 { beam.axis.steps } else { 0 }
+}
+
 // Moves the runner for one tick. Returns false if they've run off the end of the scaffold.
 pub fn Footing.run(edit self, beams: [Beam], steering: Steering) -> Bool {
+  spec was_on = (old self).is_on(beams)
+  claim if was_on { @is_on(beams) }
+  claim if was_on { is_fair_run(beams, old self, self) }
+  claim if was_on { keeps_going(beams, old self, steering, self) }
+  claim if was_on and not result {
+    @beam == old @beam and @beam.axis != :post and @is_at_dead_end(beams, steering.x)
+  }
+
   if @speed == 0 and choose_branch(beams, @point(), steering) is some(branch) { @turn_onto(branch) }
   effort = @effort(beams, steering)
   @speed = next_speed(@beam, @speed, effort)

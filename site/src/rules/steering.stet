@@ -19,14 +19,30 @@ pub fn Branch.first_step(self) -> Int {
   if @direction > 0 { 0 } else { @beam.axis.steps }
 }
 
+pub spec fn leads_away(beam: Beam, corner: Point, steering: Steering) -> Bool {
+  pull = steering.pull_along(beam.axis)
+  (pull > 0 and beam.has_point(0, corner)) or (pull < 0 and beam.has_point(beam.axis.steps, corner))
+}
+
 pub fn choose_branch(beams: [Beam], corner: Point, steering: Steering) -> Branch? {
   // Beams that only meet on the page aren't joined. They have to meet in depth too.
   claim if result is some(branch) {
     beams.has(branch.beam) and branch.beam.at(branch.first_step()) == corner
   }
 
+  // It leads the way that the player is pushing, and there's none only if no beam does.
+  claim if result is some(branch) { branch.direction * steering.pull_along(branch.beam.axis) > 0 }
+  claim if result is none {
+    every beam in beams { not leads_away(beam, corner, steering) }
+  }
+
   var best: Branch? = none, best_pull = 0
-  for beam in beams {
+  for done, beam in beams {
+    invariant if best is none {
+      best_pull == 0
+        and every earlier in beams[..done] { not leads_away(earlier, corner, steering) }
+    }
+
     if not beam.has_corner(corner) { continue }
     direction: Sign = if beam.start == corner { 1 } else { -1 }
     pull = direction * steering.pull_along(beam.axis)
