@@ -1,8 +1,8 @@
 // One attempt at a level, from its start to its exit.
 import ./footing { Footing }
 import ./level { Level }
-import ./runner { Runner }
-import ./space { Beam, Point, Reading, units_per_pixel }
+import ./runner { Runner, is_fair_tick }
+import ./space { Beam, Point, Reading, are_regular, units_per_pixel }
 import ./steering { Steering }
 import ./trail { Trail }
 
@@ -36,11 +36,24 @@ pub type Attempt {
   marks_at_checkpoint: Int = 1,
   resting_ticks: Int = 0,
 }
+  // The beams are the level's, in the current reading, and only a flip changes them.
+  claim @reading.shows(@level.beams(), @beams) and are_regular(@beams)
+  claim every method { @level == old @level }
+  claim every method except [flip] { @beams == old @beams and @reading == old @reading }
+
+  // The runner is on one of them or in the air, and the checkpoint is on their latest rail.
+  claim @runner.stance.is_among(@beams)
+  claim @checkpoint.is_on(@beams) and @checkpoint.beam.axis == :rail
+  claim if @runner.stance is :on_beam(footing) and footing.beam.axis == :rail {
+    @checkpoint.beam == footing.beam
+  }
 
 pub fn Attempt.new(take course: Level) -> Attempt {
   start = Footing { beam: Beam { start: course.start, axis: :rail }, step: first_step }
+  beams = course.beams()
+  if not beams.has(start.beam) { panic("a level has to start on one of its rails") }
   Attempt {
-    beams: course.beams(),
+    beams,
     runner: Runner { stance: :on_beam(start) },
     sparks_left: course.sparks,
     route: Trail(start.point()),
@@ -53,11 +66,14 @@ pub fn Attempt.sparks_found(self) -> Int { @level.sparks.size - @sparks_left.siz
 
 pub fn Attempt.flip(edit self) {
   claim @beams == (old @beams).map(beam => beam.flipped())
+  claim @reading != old @reading
+  claim @runner.stance.mirrors(old @runner.stance) and @checkpoint.mirrors(old @checkpoint)
+  claim @runner == Runner { ..old @runner, stance: @runner.stance }
   claim @runner.point() == (old @runner).point().flipped()
 
   // A flip is always safe to try: it costs no time and no spark, and never ends the attempt.
   claim @ticks == old @ticks and @falls == old @falls and @is_finished == old @is_finished
-  claim @sparks_left == old @sparks_left
+  claim @sparks_left == old @sparks_left and @route == old @route
 
   @reading = @reading.other()
   @beams = @beams.map(beam => beam.flipped())
@@ -77,12 +93,43 @@ fn flipped_twice(take attempt: Attempt) -> Attempt {
 }
 
 pub fn Attempt.ask_to_jump(edit self) {
+  claim @runner.stance == old @runner.stance
+
   if @resting_ticks == 0 { @runner.ask_to_jump() }
 }
 
+pub spec fn drops_out(beams: [Beam], before: Runner, push: Steering) -> Bool {
+  any after: Runner {
+    is_fair_tick(beams, before, push, after)
+      and after.stance is :in_air(flight)
+      and every beam in beams { flight.at.y < beam.start.y }
+  }
+}
+
 pub fn Attempt.tick(edit self, push: Steering) -> Happening? {
-  // Only a flip changes the scaffold.
-  claim @beams == old @beams and @reading == old @reading
+  spec is_paused = old @is_finished
+    or old @resting_ticks > 0
+    or (old @ticks == 0 and push == Steering {} and old @runner.jump_wanted_ticks == 0)
+  claim if is_paused { @runner == old @runner and result is none }
+  claim if not is_paused and result != :fell { is_fair_tick(@beams, old @runner, push, @runner) }
+
+  // Only a runner who has dropped below the whole scaffold falls. They go back to the checkpoint.
+  claim @falls == old @falls + if result == :fell { 1 } else { 0 }
+  claim if result == :fell { drops_out(@beams, old @runner, push) }
+  claim if result == :fell { @runner.stance == :on_beam(old @checkpoint) }
+
+  // That moves only to where the runner comes onto another rail.
+  claim @checkpoint == old @checkpoint
+    or (@checkpoint.beam != old @checkpoint.beam
+      and @runner.stance is :on_beam(Footing { beam, step, .. })
+      and @checkpoint == Footing { beam, step })
+
+  // Neither a fall nor anything else gives a spark back.
+  claim if result == :found_spark {
+    @sparks_left.size == old @sparks_left.size - 1
+  } else {
+    @sparks_left == old @sparks_left
+  }
 
   // The clock doesn't start until the player does.
   is_waiting = @ticks == 0 and push == Steering {} and @runner.jump_wanted_ticks == 0
@@ -94,20 +141,27 @@ pub fn Attempt.tick(edit self, push: Steering) -> Happening? {
   }
 
   before = @runner
-  has_jumped = @runner.tick(@beams, push)
-  @route.follow(before.stance.converted(@reading), @runner.stance.converted(@reading))
-  @update_checkpoint()
+  has_jumped = @move_runner(push)
   if @meet_level() is some(happening) { return happening }
   if has_jumped { return :jumped }
   if @runner.is_blocked() and not before.is_blocked() { :bumped } else { none }
 }
 
-// A fall goes back to where the runner came onto their latest rail, which leaves room for a run-up.
-fn Attempt.update_checkpoint(edit self) {
-  :on_beam(Footing { beam, step, .. }) = @runner.stance else return
-  if beam.axis != :rail or beam == @checkpoint.beam { return }
-  @checkpoint = Footing { beam, step }
-  @marks_at_checkpoint = @route.marks.size
+// The route and the checkpoint keep up with the runner. Returns true if they jumped.
+fn Attempt.move_runner(edit self, push: Steering) -> Bool {
+  before = @runner.stance
+  has_jumped = @runner.tick(@beams, push)
+  @route.follow(before.converted(@reading), @runner.stance.converted(@reading))
+
+  // A fall goes back to where the runner came onto their latest rail, to leave room for a run-up.
+  if @runner.stance is :on_beam(Footing { beam, step, .. })
+      and beam.axis == :rail
+      and beam != @checkpoint.beam {
+    @checkpoint = Footing { beam, step }
+    @marks_at_checkpoint = @route.marks.size
+  }
+
+  has_jumped
 }
 
 fn Attempt.meet_level(edit self) -> Happening? {

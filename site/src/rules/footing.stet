@@ -25,6 +25,11 @@ pub spec fn Footing.is_on(self, beams: [Beam]) -> Bool {
   beams.has(@beam) and 0 <= @step <= @beam.axis.steps
 }
 
+// The two differ only in having opposite depths.
+pub spec fn Footing.mirrors(self, other: Footing) -> Bool {
+  @beam.mirrors(other.beam) and self == Footing { ..other, beam: @beam }
+}
+
 // The corner where a runner who has just turned onto this beam did so.
 pub fn Footing.entrance(self) -> Point {
   if @speed == 0 { return @point() }

@@ -34,6 +34,15 @@ pub spec fn Stance.is_among(self, beams: [Beam]) -> Bool {
   }
 }
 
+// The two differ only in having opposite depths.
+pub spec fn Stance.mirrors(self, other: Stance) -> Bool {
+  match (self, other) {
+    (:on_beam(a), :on_beam(b)) => a.mirrors(b)
+    (:in_air(a), :in_air(b)) => a.at.mirrors(b.at) and a == Flight { ..b, at: a.at }
+    else => false
+  }
+}
+
 pub fn Stance.flipped(self) -> Stance {
   match self {
     :on_beam(footing) => :on_beam(footing.flipped())

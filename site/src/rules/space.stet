@@ -15,6 +15,10 @@ pub fn Point.from_pixels(x: Int, y: Int, depth: Int = 0) -> Point {
 // Whether the two are drawn at the same place, however far apart they are in depth.
 pub fn Point.overlaps(self, other: Point) -> Bool { @x == other.x and @y == other.y }
 
+pub spec fn Point.mirrors(self, other: Point) -> Bool {
+  @x == other.x and @y == other.y and @depth == -other.depth
+}
+
 pub fn Point.flipped(self) -> Point {
   claim result.x == @x and result.y == @y and result.depth == -@depth
 
@@ -86,6 +90,17 @@ pub fn Beam.downhill(self) -> Int {
 }
 
 pub fn Beam.flipped(self) -> Beam { Beam { start: @start.flipped(), axis: @axis, tilt: -@tilt } }
+
+// The two are one line on the page, with opposite depths all along it.
+pub spec fn Beam.mirrors(self, other: Beam) -> Bool {
+  @axis == other.axis and @start.mirrors(other.start) and @tilt == -other.tilt
+}
+
+// `seen` is how the beams that were `built` look in this reading.
+pub spec fn Reading.shows(self, built: [Beam], seen: [Beam]) -> Bool {
+  if self == :from_above { return seen == built }
+  seen.size == built.size and every i in 0..seen.size { seen[i].mirrors(built[i]) }
+}
 
 pub proof fn a_flip_moves_no_line(beam: Beam, step: Int) {
   claim beam.flipped().has_step(step) == beam.has_step(step)
