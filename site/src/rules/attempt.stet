@@ -4,7 +4,7 @@ import ./level { Level }
 import ./runner { Runner, is_fair_tick }
 import ./space { Beam, Point, Reading, are_regular, units_per_pixel }
 import ./steering { Steering }
-import ./trail { Trail }
+import ./trail { Trail, lands_at_another_depth }
 
 pub const ticks_per_second = 120
 
@@ -47,6 +47,21 @@ pub type Attempt {
   claim if @runner.stance is :on_beam(footing) and footing.beam.axis == :rail {
     @checkpoint.beam == footing.beam
   }
+
+  // The route changes depth only along a ramp or by a leap, and ends at the door.
+  claim @route.is_fair(@level.beams())
+  claim if @is_finished {
+    @route.tip() == @level.exit
+  } else {
+    @route.leads_to(@runner.stance.converted(@reading))
+  }
+  claim 0 < @marks_at_checkpoint <= @route.marks.size
+    and @route.marks[@marks_at_checkpoint - 1].at.depth
+      == if @reading == :from_above {
+        @checkpoint.beam.start.depth
+      } else {
+        -@checkpoint.beam.start.depth
+      }
 
 pub fn Attempt.new(take course: Level) -> Attempt {
   start = Footing { beam: Beam { start: course.start, axis: :rail }, step: first_step }
@@ -131,6 +146,25 @@ pub fn Attempt.tick(edit self, push: Steering) -> Happening? {
     @sparks_left == old @sparks_left
   }
 
+  // The route only grows, unless a fall takes it back to what it was at the checkpoint.
+  claim if result == :fell {
+    @route.marks == old @route.marks[..@marks_at_checkpoint]
+  } else {
+    @route.marks.starts_with(old @route.marks)
+  }
+
+  claim if @checkpoint == old @checkpoint {
+    @marks_at_checkpoint == old @marks_at_checkpoint
+  } else {
+    @is_finished or @marks_at_checkpoint == @route.marks.size
+  }
+
+  // Before the door, each landing at another depth is a leap, and nothing else is.
+  claim if result != :fell and result != :finished {
+    has_leaped = lands_at_another_depth(old @runner.stance, @runner.stance)
+    @route.leap_count() == old @route.leap_count() + if has_leaped { 1 } else { 0 }
+  }
+
   // The clock doesn't start until the player does.
   is_waiting = @ticks == 0 and push == Steering {} and @runner.jump_wanted_ticks == 0
   if @is_finished or is_waiting { return none }
@@ -149,9 +183,15 @@ pub fn Attempt.tick(edit self, push: Steering) -> Happening? {
 
 // The route and the checkpoint keep up with the runner. Returns true if they jumped.
 fn Attempt.move_runner(edit self, push: Steering) -> Bool {
+  proved require not @is_finished
+
   before = @runner.stance
   has_jumped = @runner.tick(@beams, push)
-  @route.follow(before.converted(@reading), @runner.stance.converted(@reading))
+  @route.follow(
+    before.converted(@reading),
+    @runner.stance.converted(@reading),
+    proof_only(@level.beams()),
+  )
 
   // A fall goes back to where the runner came onto their latest rail, to leave room for a run-up.
   if @runner.stance is :on_beam(Footing { beam, step, .. })
@@ -165,6 +205,8 @@ fn Attempt.move_runner(edit self, push: Steering) -> Bool {
 }
 
 fn Attempt.meet_level(edit self) -> Happening? {
+  proved require not @is_finished
+
   feet = @runner.point()
   if @sparks_left.find_where(spark => is_touching(feet, spark)) is some(index) {
     _ = @sparks_left.remove(index)
@@ -173,7 +215,7 @@ fn Attempt.meet_level(edit self) -> Happening? {
 
   if is_touching(feet, Point { ..@level.exit, y: @level.exit.y + waist_height }) {
     @is_finished = true
-    @route.finish(@runner.stance.converted(@reading), @level.exit)
+    @route.finish(@runner.stance.converted(@reading), @level.exit, proof_only(@level.beams()))
     return :finished
   }
 

@@ -36,6 +36,10 @@ pub fn Footing.entrance(self) -> Point {
   if @speed > 0 { @beam.start } else { @beam.end() }
 }
 
+pub spec fn Footing.entry_step(self) -> Int {
+  if @speed == 0 { @step } else { last_step(@beam, -@speed) }
+}
+
 pub fn Footing.flipped(self) -> Footing { Footing { ..self, beam: @beam.flipped() } }
 
 pub fn Footing.is_rushing(self) -> Bool {
@@ -46,9 +50,9 @@ pub fn Footing.is_rushing(self) -> Bool {
 // turns onto another. None of those takes them through a beam in front.
 pub spec fn is_fair_run(beams: [Beam], before: Footing, after: Footing) -> Bool {
   if after.beam != before.beam {
-    return any turn in [0, before.step, before.beam.axis.steps] {
-      is_fair_turn(beams, before, turn, after)
-    }
+    return is_fair_turn(beams, before, before.step, after)
+      or is_fair_turn(beams, before, 0, after)
+      or is_fair_turn(beams, before, before.beam.axis.steps, after)
   }
 
   is_fair_slide(beams, before.step, before.step + after.speed, after)
@@ -66,7 +70,7 @@ pub spec fn is_fair_slide(beams: [Beam], from: Int, to: Int, after: Footing) -> 
 // The runner leaves their beam at the step `turn`, where it touches an end of the next. They either
 // stop there, or spend the rest of their speed on that one.
 pub spec fn is_fair_turn(beams: [Beam], before: Footing, turn: Int, after: Footing) -> Bool {
-  entry = if after.speed == 0 { after.step } else { last_step(after.beam, -after.speed) }
+  entry = after.entry_step()
   steps_left = after.speed - (turn - before.step)
   goal = max(0, min(entry + steps_left, after.beam.axis.steps))
   is_clear(beams, before.beam, before.step, turn)

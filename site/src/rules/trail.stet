@@ -3,8 +3,9 @@
 // Its depths are those from before any flip. A flip turns the runner over along with the scaffold,
 // so it takes them nowhere on it, and adds nothing to the route.
 import ./block { side, slant_x, slant_y }
+import ./crossing { touch_at }
 import ./runner { Stance }
-import ./space { Beam, Point, units_per_pixel }
+import ./space { Axis, Beam, Point, are_regular, units_per_pixel }
 
 const mark_spacing = 14 * units_per_pixel
 const meters_per_side = 7.0
@@ -16,13 +17,88 @@ pub data Mark { at: Point, is_leap: Bool = false }
 pub type Trail { pub readonly marks: List<Mark> }
   claim @marks.size > 0
 
-pub fn Trail.new(start: Point) -> Trail { Trail { marks: [Mark { at: start }] } }
+pub fn Trail.new(start: Point) -> Trail {
+  claim result.marks == [Mark { at: start }] and every beams: List<Beam> { result.is_fair(beams) }
+
+  Trail { marks: [Mark { at: start }] }
+}
+
+// The rule: a route changes depth only along a ramp, or by a leap, which does nothing else.
+pub spec fn Trail.is_fair(self, beams: [Beam]) -> Bool {
+  opaque
+  not @marks[0].is_leap
+    and every i in 1..@marks.size { is_fair_piece(beams, @marks[i - 1].at, @marks[i]) }
+}
+
+pub spec fn is_fair_piece(beams: [Beam], from: Point, mark: Mark) -> Bool {
+  to = mark.at
+  if mark.is_leap {
+    return from.x == to.x and from.y == to.y and from.depth != to.depth
+  }
+
+  from.depth == to.depth or any ramp in beams { is_on_ramp(from, ramp) and is_on_ramp(to, ramp) }
+}
+
+pub spec fn is_on_ramp(point: Point, beam: Beam) -> Bool {
+  beam.axis == :ramp and beam.has_point((point.x - beam.start.x) / Axis.ramp.dx, point)
+}
+
+pub spec fn Trail.leap_count(self) -> Int { @marks.count(mark => mark.is_leap) }
+
+pub spec fn Trail.tip(self) -> Point { @marks[@marks.size - 1].at }
+
+// The last mark is on the runner's ramp, or if they aren't on one, at their depth.
+pub spec fn Trail.leads_to(self, stance: Stance) -> Bool {
+  match stance {
+    :on_beam(footing) if footing.beam.axis == :ramp => is_on_ramp(@tip(), footing.beam)
+    :on_beam(footing) => footing.beam.start.depth == @tip().depth
+    :in_air(flight) => flight.at.depth == @tip().depth
+  }
+}
+
+// All that the route needs to know of a tick. Unlike what blocks, it's the same in both readings.
+pub spec fn is_unbroken(before: Stance, after: Stance) -> Bool {
+  match (before, after) {
+    (:on_beam(from), :on_beam(to)) => from.beam == to.beam
+      or any turn in [0, from.step, from.beam.axis.steps] {
+        touch_at(from.beam, turn, to.beam, to.entry_step())
+      }
+    (:on_beam(from), :in_air(to)) => to.at.depth
+        == from.beam.start.depth + from.beam.tilt * from.step
+      or from.beam.has_point(0, to.at)
+      or from.beam.has_point(from.beam.axis.steps, to.at)
+    (:in_air(from), :in_air(to)) => to.at.depth == from.at.depth
+    (:in_air(_), :on_beam(to)) => to.beam.axis == :rail
+  }
+}
+
+pub spec fn lands_at_another_depth(before: Stance, after: Stance) -> Bool {
+  before is :in_air(from) and after is :on_beam(to) and to.beam.start.depth != from.at.depth
+}
 
 // Adds one tick's move. Each end of a run on a ramp gets a mark, or a piece of the route would cut
 // the corner, and go through depth where there's no ramp.
-pub fn Trail.follow(edit self, before: Stance, after: Stance) {
+pub fn Trail.follow(edit self, before: Stance, after: Stance, beams: ProofOnly<List<Beam>>) {
+  proved require are_regular(beams) and before.is_among(beams) and after.is_among(beams)
+  proved require @is_fair(beams) and @leads_to(before) and is_unbroken(before, after)
+  claim @is_fair(beams) and @leads_to(after) and @marks.starts_with(old @marks)
+  claim @leap_count()
+    == old @leap_count() + if lands_at_another_depth(before, after) { 1 } else { 0 }
+
   (from, to) = (before.point(), after.point())
-  if ramp_under(before) != ramp_under(after) { @mark(turning_point(from, after)) }
+  if ramp_under(before) != ramp_under(after) {
+    turn = turning_point(from, after)
+    prove if before is :on_beam(footing) and footing.beam.axis == :ramp {
+      is_on_ramp(turn, footing.beam)
+    }
+
+    prove is_fair_piece(beams, @tip(), Mark { at: turn })
+    @mark(turn)
+  }
+
+  prove @is_fair(beams)
+  prove lands_at_another_depth(before, after) == (before is :in_air(_) and from.depth != to.depth)
+  prove @leads_to(if lands_at_another_depth(before, after) { before } else { after })
   if before is :in_air(_) and from.depth != to.depth { @leap(from.depth, to) } else { @pass(to) }
 }
 
@@ -45,15 +121,29 @@ fn Trail.pass(edit self, at: Point) {
   if (at.x - last.x).abs() + (at.y - last.y).abs() >= mark_spacing { @mark(at) }
 }
 
-fn Trail.mark(edit self, at: Point) { @marks.push(Mark { at }) }
+fn Trail.mark(edit self, at: Point, is_leap: Bool = false) {
+  claim @tip() == at and @marks.starts_with(old @marks)
+  claim @leap_count() == old @leap_count() + if is_leap { 1 } else { 0 }
+  claim every beams: List<Beam> {
+    if (old self).is_fair(beams) and is_fair_piece(beams, old @tip(), Mark { at, is_leap }) {
+      @is_fair(beams)
+    }
+  }
+
+  @marks.push(Mark { at, is_leap })
+}
 
 fn Trail.leap(edit self, from_depth: Int, to: Point) {
   @mark(Point { ..to, depth: from_depth })
-  @marks.push(Mark { at: to, is_leap: true })
+  @mark(to, is_leap: true)
 }
 
 // The door takes a runner who looks near enough, so it may be at any depth from them.
-pub fn Trail.finish(edit self, stance: Stance, exit: Point) {
+pub fn Trail.finish(edit self, stance: Stance, exit: Point, beams: ProofOnly<List<Beam>>) {
+  proved require are_regular(beams) and stance.is_among(beams)
+  proved require @is_fair(beams) and @leads_to(stance)
+  claim @is_fair(beams) and @tip() == exit and @marks.starts_with(old @marks)
+
   if ramp_under(stance) is not none { @mark(stance.point()) }
   depth = stance.point().depth
   is_led_there = stance is :on_beam(footing) and footing.beam.has_corner(exit)
@@ -63,6 +153,10 @@ pub fn Trail.finish(edit self, stance: Stance, exit: Point) {
 // Forgets the marks that led to a fall.
 pub fn Trail.rewind(edit self, size: Int) {
   require size > 0
+  claim @marks == old @marks[..min(size, @marks.size)]
+  claim every beams: List<Beam> {
+    if (old self).is_fair(beams) { @is_fair(beams) }
+  }
 
   @marks.truncate(size)
 }
@@ -95,6 +189,8 @@ pub fn Trail.stretches(self) -> List<List<Point>> {
 }
 
 pub fn Trail.leaps(self) -> List<List<Point>> {
+  claim if not @marks[0].is_leap { result.size == @leap_count() }
+
   var leaps = List<List<Point>>()
   for i in 1..@marks.size {
     if @marks[i].is_leap { leaps.push([@marks[i - 1].at, @marks[i].at]) }

@@ -34,7 +34,7 @@ fn leveling_point(step: Int, jump_tick: Int?) -> Point? {
     if tick == jump_tick { climber.ask_to_jump() }
     before = climber.stance
     _ = climber.tick([ramp], Steering { x: 1 })
-    route.follow(before, climber.stance)
+    route.follow(before, climber.stance, proof_only([ramp]))
   }
 
   route.marks.first_where(mark => mark.at.depth == climber.point().depth)?.at
