@@ -48,6 +48,9 @@ pub type Attempt {
     @checkpoint.beam == footing.beam
   }
 
+  // A rest never waits for the clock to start.
+  claim @ticks > 0 or (@ticks == 0 and @resting_ticks == 0)
+
   // The route changes depth only along a ramp or by a leap, and ends at the door.
   claim @route.is_fair(@level.beams())
   claim if @is_finished {
@@ -89,6 +92,7 @@ pub fn Attempt.flip(edit self) {
   // A flip is always safe to try: it costs no time and no spark, and never ends the attempt.
   claim @ticks == old @ticks and @falls == old @falls and @is_finished == old @is_finished
   claim @sparks_left == old @sparks_left and @route == old @route
+  claim @resting_ticks == old @resting_ticks and @marks_at_checkpoint == old @marks_at_checkpoint
 
   @reading = @reading.other()
   @beams = @beams.map(beam => beam.flipped())
@@ -108,6 +112,7 @@ fn flipped_twice(take attempt: Attempt) -> Attempt {
 }
 
 pub fn Attempt.ask_to_jump(edit self) {
+  claim identical(self, Attempt { ..old self, runner: @runner })
   claim @runner.stance == old @runner.stance
 
   if @resting_ticks == 0 { @runner.ask_to_jump() }
@@ -127,6 +132,12 @@ pub fn Attempt.tick(edit self, push: Steering) -> Happening? {
     or (old @ticks == 0 and push == Steering {} and old @runner.jump_wanted_ticks == 0)
   claim if is_paused { @runner == old @runner and result is none }
   claim if not is_paused and result != :fell { is_fair_tick(@beams, old @runner, push, @runner) }
+
+  // Only the door ends an attempt, and only a fall starts a rest, which runs out.
+  claim @is_finished == (old @is_finished or result == :finished)
+  claim if not old @is_finished {
+    @resting_ticks <= if result == :fell { recovery_ticks } else { max(0, old @resting_ticks - 1) }
+  }
 
   // Only a runner who has dropped below the whole scaffold falls. They go back to the checkpoint.
   claim @falls == old @falls + if result == :fell { 1 } else { 0 }
@@ -205,7 +216,7 @@ fn Attempt.move_runner(edit self, push: Steering) -> Bool {
 }
 
 fn Attempt.meet_level(edit self) -> Happening? {
-  proved require not @is_finished
+  proved require @ticks > 0 and not @is_finished
 
   feet = @runner.point()
   if @sparks_left.find_where(spark => is_touching(feet, spark)) is some(index) {
