@@ -27,4 +27,8 @@ pub fn path_of_beams(beams: [Beam]) -> Text {
   beams.map(beam => path_through([spot_of(beam.start), spot_of(beam.end())])).join("")
 }
 
+pub proof fn a_flip_keeps_each_path(beam: Beam) {
+  claim path_of_beams([beam.flipped()]) == path_of_beams([beam])
+}
+
 pub fn translate(point: Point) -> Text { "translate({spot_of(point).pair()})" }

@@ -42,6 +42,10 @@ pub fn Pose.of(figure: Runner) -> Pose {
   running(at.x * F64(figure.facing) / 15.0, effort: min(1.0, F64(footing.speed.abs()) / 60.0))
 }
 
+pub proof fn a_flip_moves_no_limb(figure: Runner) {
+  claim identical(Pose.of(figure.flipped()), Pose.of(figure))
+}
+
 fn running(phase: F64, effort: F64) -> Pose {
   sides = [phase, phase + pi]
   reach = 0.4 + 0.55 * effort
