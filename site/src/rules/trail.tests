@@ -44,3 +44,11 @@ test "the route levels out just where the runner left a ramp, by its end or by a
   expect leveling_point(1700, none) == ramp.end()
   expect leveling_point(700, 5) == ramp.at(700 + 5 * 18)
 }
+
+test "a door beside a ramp takes the route off the ramp, and then through depth" {
+  door = Point { ..ramp.end(), depth: 0 }
+  var route = Trail(ramp.start)
+  route.finish(:on_beam(Footing { beam: ramp, step: 1200 }), door, proof_only([ramp]))
+  expect route.stretches()
+    == [[ramp.start, ramp.at(1200), Point { ..door, depth: ramp.at(1200).depth }], [door]]
+}
