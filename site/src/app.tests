@@ -130,3 +130,13 @@ test "the door and the sparks are drawn where the runner meets them" {
     expect tab.count(css(".spark[transform='translate({place})']")) == 1
   }
 }
+
+test "space still jumps after a Tab that was brushed in mid-run" {
+  tab = open_game()
+  tab.key_down("d")
+  wait(1s)
+  tab.press("tab")
+  tab.press("space")
+  wait(350ms)
+  expect not tab.is_visible(css(".showing")) and runner_at(tab).1 > 120.0
+}
