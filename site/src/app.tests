@@ -140,3 +140,21 @@ test "space still jumps after a Tab that was brushed in mid-run" {
   wait(350ms)
   expect not tab.is_visible(css(".showing")) and runner_at(tab).1 > 120.0
 }
+
+test "whichever button has the focus, space jumps for a player who has gone on playing" {
+  tab = open_game()
+  key = each("left", "down", "f")
+  for _ in 0..each(1..=5) { tab.press("tab") }
+  tab.press(key)
+  tab.press("space")
+  wait(350ms)
+  expect runner_at(tab).1 > 120.0
+}
+
+test "space presses a button that the player has just tabbed to" {
+  tab = open_game()
+  hold(tab, "d", 100ms)
+  tab.press("tab")
+  tab.press("space")
+  expect tab.is_visible(css(".showing"))
+}
