@@ -18,8 +18,8 @@ pub fn control_for(key: KeyEvent) -> Control? {
     "ArrowRight" | "KeyD" => :right
     "ArrowUp" | "KeyW" => :up
     "ArrowDown" | "KeyS" => :down
-    // On a button, the space bar is left to press the button.
-    "Space" if key.target_is_self => :jump
+    // On a button, the space bar is left to press the button, unless the player is steering.
+    "Space" if key.target_is_self or not @holds.is_empty() => :jump
     "KeyF" | "KeyJ" => :flip
     else => if key.key.lower_ascii() == "f" { :flip } else { none }
   }

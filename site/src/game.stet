@@ -51,6 +51,7 @@ pub fn take_focus() { Window.focus("game") }
 pub fn press(source: Str, control: Control) {
   if @played.is_finished { return }
   if @is_showing { restart() }
+  take_focus()
   match control {
     :jump => @played.ask_to_jump()
     :flip => @played.flip()
