@@ -1,5 +1,5 @@
 import test_tabs { BrowserTab, css, open_blank_tab, wait }
-import ../helpers { runner_at, visit_muted }
+import ../helpers { finish_first_level, runner_at, visit_muted }
 
 with test_tabs
 
@@ -55,4 +55,15 @@ test "the toolbar and the pads fit on a small phone" {
     box = tab.bounding_box(target)
     expect 0.0 <= box.x and box.x + box.width <= 360.0 and box.y + box.height <= 640.0
   }
+}
+
+test "a late tap on Flip doesn't skip the turning scaffold" {
+  set_time_limit(120s)
+  tab = open_phone()
+  tab.resize(844, 390)
+  pad = tab.bounding_box("Flip")
+  finish_first_level(tab)
+  tab.finger_down(css(".game"), pad.x + 25.0, pad.y + 55.0)
+  tab.finger_up()
+  expect tab.is_visible(css(".solid"))
 }
