@@ -1,4 +1,4 @@
-import test_tabs { css, wait }
+import test_tabs { becomes_true, css, wait }
 import ../helpers { finish_first_level, hold, open_game, runner_at }
 
 with test_tabs
@@ -83,4 +83,16 @@ test "R starts over, with the clock and the sparks put back" {
   wait(1s)
   expect runner_at(tab) == (94.0, 48.0) and tab.texts(css("[role=timer]")) == ["0.0 s"]
   expect tab.count(css(".lit")) == 0 and tab.count(css(".spark.found")) == 0
+}
+
+test "no button of the results can be pressed until the scaffold has begun to turn" {
+  tab = open_game()
+  tab.set_frame_rate(20)
+  if each(false, true) { tab.press("h") } else { finish_first_level(tab) }
+  expect becomes_true(5s, () => tab.is_visible(css(".solid")))
+  wait(1s)
+  labels = tab.texts(css(".results button"))
+  expect labels != [] and labels.all(label => tab.is_disabled(label))
+  wait(600ms)
+  expect labels.all(label => tab.is_enabled(label))
 }
