@@ -30,7 +30,7 @@ test "a move during Show me starts the level over, so the player can't finish it
 test "after Show me, the player's own run counts" {
   tab = open_game()
   tab.click("Show me")
-  wait(5s)
+  wait(6s)
   tab.click("Your turn")
   finish_first_level(tab)
   expect tab.is_visible("Best") and tab.is_visible("Next figure")
@@ -58,6 +58,8 @@ test "the last level can be played from the keyboard, and leads to the records" 
     }
   }
 
+  tab.set_frame_rate(10)
+  wait(1500ms)
   tab.click("The end. See your records")
   expect tab.texts(css(".plate small"))[7].starts_with("Best 11.")
 }

@@ -30,6 +30,7 @@ test "two thumbs can finish a level, and the next one waits for them" {
   }
 
   tab.finger_up()
+  wait(500ms)
   tab.tap("Next figure")
   wait(500ms)
   expect runner_at(tab) == (30.0, 0.0)

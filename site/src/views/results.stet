@@ -34,23 +34,34 @@ pub view Results() {
 }
 
 view Onward() {
-  // The wait keeps a late jump from pressing the button before the scaffold has turned.
+  var is_early = true
+
+  // The wait keeps a late jump, or a late tap where a pad was, from pressing a button before the
+  // scaffold has turned.
   task offer_next {
     await sleep(1500ms)
+    @is_early = false
     if game.panel is none { Window.focus("onward") }
   }
 
   <div class="row">
     if game.is_showing {
-      <button id="onward" class="primary" on.click={game.restart()}>"Your turn"</button>
+      <button id="onward" class="primary" disabled={@is_early} on.click={game.restart()}>
+        "Your turn"
+      </button>
     } else {
-      <button on.click={game.restart()}>"Run it again"</button>
+      <button disabled={@is_early} on.click={game.restart()}>"Run it again"</button>
       if game.level_index + 1 < levels.all.size {
-        <button id="onward" class="primary" on.click={game.start(game.level_index + 1)}>
+        <button
+          id="onward"
+          class="primary"
+          disabled={@is_early}
+          on.click={game.start(game.level_index + 1)}
+        >
           "Next figure"
         </button>
       } else {
-        <button id="onward" class="primary" on.click={game.open(:levels)}>
+        <button id="onward" class="primary" disabled={@is_early} on.click={game.open(:levels)}>
           "The end. See your records"
         </button>
       }

@@ -30,6 +30,7 @@ test "the results say how the run went, and the level can be run again" {
   expect tab.texts(css(".results h2")) == ["52 m on paper. 87 m in space."]
   expect tab.is_visible("1 leap through depth")
   expect tab.texts(css(".results dd")) == ["3.6 s", "3.6 s", "3 of 3", "3", "0"]
+  wait(1500ms)
   tab.click("Run it again")
   expect runner_at(tab) == (94.0, 48.0)
 }
