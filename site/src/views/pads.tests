@@ -68,3 +68,13 @@ test "a late tap on Flip doesn't skip the turning scaffold" {
   tab.finger_up()
   expect tab.is_visible(css(".solid"))
 }
+
+test "a thumb goes on steering after another finger has brushed the direction pad" {
+  set_time_limit(120s)
+  tab = open_phone()
+  tab.finger_down(cross, 135.0, 74.0)
+  tab.finger_down(cross, 125.0, 90.0, finger: 2)
+  tab.finger_up(finger: 2)
+  wait(500ms)
+  expect runner_at(tab) == (148.0, 48.0)
+}
