@@ -78,3 +78,18 @@ test "a thumb goes on steering after another finger has brushed the direction pa
   wait(500ms)
   expect runner_at(tab) == (148.0, 48.0)
 }
+
+test "of two fingers on the direction pad, the later wins, and then whichever stays down" {
+  set_time_limit(120s)
+  tab = open_phone()
+  tab.finger_down(cross, 15.0, 74.0)
+  tab.finger_down(cross, 135.0, 74.0, finger: 2)
+  tab.finger_move(cross, 18.0, 76.0)
+  wait(500ms)
+  expect runner_at(tab).0 == 148.0
+  lifted = each(1, 2)
+  tab.finger_up(finger: lifted)
+  tab.finger_move(cross, 15.0, 74.0, finger: 3 - lifted)
+  wait(400ms)
+  expect runner_at(tab).0 < 100.0
+}
