@@ -37,6 +37,8 @@ pub live push = Steering {
 }
 
 pub fn hold(source: Str, control: Control) {
+  // A finger that wobbles hasn't been pressed again.
+  if @holds.has(Hold { source, control }) { return }
   release(source)
   @holds.push(Hold { source, control })
 }

@@ -13,18 +13,18 @@ pub view Pads() {
 
 // The thumb can slide between directions without lifting, and a corner holds two at once.
 view Cross() {
-  var finger: Int? = none
+  var fingers = Set<Int>()
 
   fn steer(pointer: PointerEvent) {
-    if @finger != pointer.id { return }
-    lean("thumb across", pointer.x / pointer.width, :left, :right)
-    lean("thumb along", pointer.y / pointer.height, :up, :down)
+    if not @fingers.has(pointer.id) { return }
+    lean("{pointer.id} across", pointer.x / pointer.width, :left, :right)
+    lean("{pointer.id} along", pointer.y / pointer.height, :up, :down)
   }
 
   fn lift(pointer: PointerEvent) {
-    if @finger != pointer.id { return }
-    @finger = none
-    controls.release_all()
+    _ = @fingers.swap_remove(pointer.id)
+    controls.release("{pointer.id} across")
+    controls.release("{pointer.id} along")
   }
 
   <div
@@ -32,7 +32,7 @@ view Cross() {
     role="group"
     aria-label="Direction pad"
     on.pointerdown={
-      @finger = event.id
+      @fingers.add(event.id)
       steer(event)
     }
     on.pointermove={steer(event)}
