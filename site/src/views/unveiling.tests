@@ -80,3 +80,23 @@ test "spreading two fingers zooms in" {
   tab.finger_move(css(".game"), 450.0, 250.0, finger: 2)
   expect view_width(tab).is_near(before / 2.0, 1.0)
 }
+
+test "the keyboard can reach the scaffold, turn it each way and zoom it" {
+  set_time_limit(120s)
+  tab = open_game()
+  finish_first_level(tab)
+  wait(4s)
+  for _ in 0..2 { tab.press("shift+tab") }
+  expect tab.is_focused(css(".solid"))
+  for key in ["left", "up", "right", "down"] {
+    before = lines_of(tab, ".edges")
+    tab.press(key)
+    expect lines_of(tab, ".edges") != before
+  }
+
+  whole = view_width(tab)
+  tab.press("+")
+  expect view_width(tab) < 0.9 * whole
+  tab.press("-")
+  expect view_width(tab).is_near(whole, 1.0)
+}
