@@ -65,6 +65,9 @@ pub view Help() {
     <p>
       "Run and climb with the arrow keys or WASD, and hold a diagonal to turn onto a ramp. Jump with Space. Flip with F or J."
     </p>
+    <p>
+      "At the exit, drag the scaffold to look around, or Tab to it and use the arrows, + and -."
+    </p>
     <shortcuts.Sheet commands={commands.all}/>
     <footer><button on.click={game.close_panel()}>"Close"</button></footer>
   </Dialog>

@@ -1,5 +1,7 @@
 .solid { position: absolute; inset: 0; width: 100%; height: 100%; cursor: grab; touch-action: none }
 .solid:active { cursor: grabbing }
+.solid:focus { outline: none }
+.solid:focus-visible { outline: 2px solid var(--gold); outline-offset: -4px }
 
 path { fill: none; stroke-linecap: round; stroke-linejoin: round; vector-effect: non-scaling-stroke }
 .pane { fill: #6ea8ff; fill-opacity: 0.055 }

@@ -68,6 +68,12 @@ pub view Unveiling(played: Attempt, frame: Frame) {
     viewBox={@close_shot.toward(@wide_shot, ease(@seconds, 0.0, 1.4)).view_box()}
     role="img"
     aria-label="The scaffold in three dimensions, with your route through it"
+    tabindex="0"
+    on.keydown={
+      motion = gestures.key(event, frame.width, frame.height) else return
+      event.prevent_default()
+      follow(motion)
+    }
     on.pointerdown={@pointers.press(event)}
     on.pointermove={if @pointers.move(event) is some(motion) { follow(motion) }}
     on.pointerup={@pointers.lift(event)}
