@@ -1,4 +1,5 @@
 // What the keys do, and which directions are being held.
+import ./commands
 import ./rules/steering { Sign, Steering }
 
 pub table Control | x: Sign | y: Sign {
@@ -10,9 +11,10 @@ pub table Control | x: Sign | y: Sign {
   flip            | 0       | 0
 }
 
-// Keys go by their place, so that WASD works in any layout. The key that says F flips as well.
+// Keys go by their place, so that WASD works in any layout. Those that say F or J flip as well.
 pub fn control_for(key: KeyEvent) -> Control? {
   if key.ctrl or key.alt or key.meta { return none }
+  letter = key.key.lower_ascii()
   match key.code {
     "ArrowLeft" | "KeyA" => :left
     "ArrowRight" | "KeyD" => :right
@@ -20,8 +22,8 @@ pub fn control_for(key: KeyEvent) -> Control? {
     "ArrowDown" | "KeyS" => :down
     // On a button, the space bar is left to press the button, unless the player is steering.
     "Space" if key.target_is_self or not @holds.is_empty() => :jump
-    "KeyF" | "KeyJ" => :flip
-    else => if key.key.lower_ascii() == "f" { :flip } else { none }
+    "KeyF" | "KeyJ" if commands.all.all(command => command.keys != letter) => :flip
+    else => if letter is "f" | "j" { :flip } else { none }
   }
 }
 
