@@ -103,3 +103,16 @@ test "in each figure, a flip moves nothing: on a rail, in the air, on a post or 
   expect y.abs() < 48.0 and (x - corner_x).is_near(y * 4.0 / 3.0, 0.05)
   expect_still_flips(tab, course)
 }
+
+test "on a phone that's held sideways, the heading doesn't hide a runner above the tower" {
+  set_time_limit(120s)
+  tab = open_game()
+  tab.resize(each(640, 844), 360)
+  tab.set_frame_rate(10)
+  tab.press("l")
+  tab.click(css(".plate:nth-child(4)"))
+  tab.press("h")
+  wait(5s)
+  expect runner_at(tab).1 > 600.0
+  expect tab.bounding_box(css(".runner .head")).y >= tab.bounding_box(css(".heading")).height
+}
