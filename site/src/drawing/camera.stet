@@ -7,14 +7,19 @@ const least_width = 720.0
 const least_height = 720.0
 const side_margin = 200.0
 const top_margin = 190.0
+const runner_height = 50.0
 
-// The size of the window, in the drawing's pixels.
-pub data Frame { width: F64, height: F64 }
+// The most that the heading covers during a run, in the window's own pixels.
+const heading_height = 155.0
+
+// The size of the window, and how far down it the heading comes, in the drawing's pixels.
+pub data Frame { width: F64, height: F64, heading: F64 = 0.0 }
 
 pub fn Frame.of_window(width: Int, height: Int) -> Frame {
   shape = F64(max(width, 1)) / F64(max(height, 1))
   shown_height = max(least_height, least_width / shape)
-  Frame { width: shown_height * shape, height: shown_height }
+  heading = shown_height * min(heading_height / F64(max(height, 1)), 0.5)
+  Frame { width: shown_height * shape, height: shown_height, heading }
 }
 
 // The part of the drawing that fills the window.
@@ -35,7 +40,10 @@ pub fn Frame.follow(self, runner: Spot, bounds: Bounds) -> Shot {
   // The camera rises less than the runner does, so that a jump doesn't shake the picture.
   rise = ((runner.y - middle.y) / (bottom - middle.y)).clamp(-1.0, 1.0)
   center = middle.moved((runner.x - middle.x).clamp(-x_room, x_room), rise * y_room)
-  Shot { center, frame: self }
+
+  // But it keeps up with a runner who would go behind the heading.
+  lowest = runner.y - runner_height - @heading + @height / 2.0
+  Shot { center: Spot { ..center, y: min(center.y, lowest) }, frame: self }
 }
 
 // At a zoom of 1, this shows all of the spots in the part of the window that's above the results.
