@@ -126,6 +126,13 @@ pub spec fn drops_out(beams: [Beam], before: Runner, push: Steering) -> Bool {
   }
 }
 
+// The place that's `rise` pixels above the feet is within 30 pixels of the thing, across and up.
+pub spec fn is_within_reach(feet: Point, rise: Int, thing: Point) -> Bool {
+  reach = 30 * units_per_pixel
+  -reach <= thing.x - feet.x <= reach
+    and -reach <= thing.y - feet.y - rise * units_per_pixel <= reach
+}
+
 pub fn Attempt.tick(edit self, push: Steering) -> Happening? {
   spec is_paused = old @is_finished
     or old @resting_ticks > 0
@@ -133,8 +140,23 @@ pub fn Attempt.tick(edit self, push: Steering) -> Happening? {
   claim if is_paused { @runner == old @runner and result is none }
   claim if not is_paused and result != :fell { is_fair_tick(@beams, old @runner, push, @runner) }
 
-  // Only the door ends an attempt, and only a fall starts a rest, which runs out.
+  // The clock counts every tick from the first move to the door, rests included.
+  claim @ticks
+    == old @ticks + if old @is_finished or (is_paused and old @ticks == 0) { 0 } else { 1 }
+
+  // Only the door ends an attempt. A runner within reach of a spark finds it, and otherwise one
+  // within reach of the door goes in.
   claim @is_finished == (old @is_finished or result == :finished)
+  claim if not is_paused and result != :fell {
+    (result == :found_spark)
+      == any spark in old @sparks_left { is_within_reach(@runner.point(), 18, spark) }
+  }
+
+  claim if not is_paused and result != :fell and result != :found_spark {
+    (result == :finished) == is_within_reach(@runner.point(), 0, @level.exit)
+  }
+
+  // Only a fall starts a rest, which runs out.
   claim if not old @is_finished {
     @resting_ticks <= if result == :fell { recovery_ticks } else { max(0, old @resting_ticks - 1) }
   }
