@@ -18,6 +18,10 @@ test "each level's solution finds all three sparks and the exit, without a fall"
   expect (played.is_finished, played.sparks_found(), played.falls) == (true, 3, 0)
 }
 
+test "each level's solution takes its usual time" {
+  expect all.map(course => play_solution(course).ticks) == [436, 661, 802, 755, 914, 509, 793, 1358]
+}
+
 test "each level starts on one of its rails and ends at one of its corners" {
   course = all[each(0..all.size)]
   expect course.beams().has(Beam { start: course.start, axis: :rail })
