@@ -72,6 +72,16 @@ test "space jumps, and up climbs the nearest post" {
   expect runner_at(tab) == (64.0, 148.0)
 }
 
+test "a red rail stops a jump, as the help says" {
+  tab = open_game()
+  hold(tab, "up", 1s)
+  tab.press("space")
+  wait(2s)
+  expect runner_at(tab) == (64.0, 48.0)
+  tab.press("?")
+  expect tab.has_text(css(".help"), "red rails stop a jump")
+}
+
 test "the later of two opposite keys wins, until it's let go" {
   tab = open_game()
   tab.key_down("d")

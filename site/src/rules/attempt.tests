@@ -120,3 +120,74 @@ test "a run into a door that only looks as if it's on the runner's rail is a lea
   expect attempt.hold(200, right).last() == :finished
   expect attempt.route.leaps() == [[course.exit, attempt.level.exit]]
 }
+
+// Lets go of the keys for two seconds. Returns the greatest height of the feet and their last, in
+// whole pixels.
+fn Attempt.peak_and_rest(edit self) -> (Int, Int) {
+  var peak = @runner.point().y
+  for _ in 0..240 {
+    _ = @tick(Steering {})
+    peak = max(peak, @runner.point().y)
+  }
+
+  (peak / units_per_pixel, @runner.point().y / units_per_pixel)
+}
+
+// Figure 1, climbed as far as the red rail at 160.
+fn under_first_red_rail() -> Attempt {
+  var attempt = Attempt(levels.all[0])
+  _ = attempt.hold(120, Steering { y: 1 })
+  expect attempt.runner.point().y == 148 * units_per_pixel
+  attempt
+}
+
+test "a climber can't jump through the red rail that has stopped them" {
+  var attempt = under_first_red_rail()
+  attempt.ask_to_jump()
+  expect attempt.peak_and_rest() == (148, 48)
+}
+
+test "a climber who flips first jumps through that rail" {
+  var attempt = under_first_red_rail()
+  attempt.flip()
+  attempt.ask_to_jump()
+  expect attempt.peak_and_rest() == (232, 208)
+}
+
+// Figure 2, as a jump is pressed under the rail at 48, which a flip turns red.
+fn jumping_under_back_rail(is_flipped: Bool) -> Attempt {
+  var attempt = Attempt(levels.all[1])
+  if is_flipped { attempt.flip() }
+  _ = attempt.hold(30, right)
+  _ = attempt.hold(30, Steering {})
+  attempt.ask_to_jump()
+  attempt
+}
+
+test "a jump stops 12 pixels under a red rail, and goes through a blue one" {
+  var under_red = jumping_under_back_rail(true), under_blue = jumping_under_back_rail(false)
+  expect under_red.peak_and_rest() == (36, 0)
+  expect under_blue.peak_and_rest() == (84, 48)
+}
+
+test "a flip on the way up opens a red rail, but one after it has stopped the jump is too late" {
+  for (ticks, heights) in [(4, (84, 48)), (10, (36, 0))] {
+    var attempt = jumping_under_back_rail(true)
+    _ = attempt.hold(ticks, Steering {})
+    attempt.flip()
+    expect attempt.peak_and_rest() == heights
+  }
+}
+
+test "a red rail stops a jump in The Tower too" {
+  var attempt = Attempt(levels.all[3]), cues = copy levels.all[3].solution
+  while attempt.runner.point().y < 200 * units_per_pixel {
+    push = pilot.follow(edit cues, edit attempt)
+    _ = attempt.tick(push)
+  }
+
+  expect attempt.hold(240, Steering { y: 1 }).last() == :bumped
+  stopped_at = attempt.runner.point().y / units_per_pixel
+  attempt.ask_to_jump()
+  expect attempt.peak_and_rest().0 == stopped_at
+}
