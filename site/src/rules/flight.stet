@@ -10,7 +10,7 @@ const gravity = 12
 const fastest_fall = 1000
 const air_speed = 300
 const air_control = 12
-const wall_clearance = 12 * units_per_pixel
+const air_clearance = 12 * units_per_pixel
 
 pub data Flight { at: Point, x_speed: Int, y_speed: Int, is_blocked: Bool = false }
 
@@ -23,20 +23,35 @@ pub fn Flight.leaving(footing: Footing) -> Flight {
   Flight { at: footing.point(), x_speed: speed * axis.dx, y_speed: speed * axis.dy }
 }
 
-// The rule for a tick in the air. The runner keeps their depth, never comes to a wall, and goes
-// just where their speed takes them, unless a wall is just ahead.
-pub spec fn is_fair_flight(beams: [Beam], from: Point, after: Flight) -> Bool {
-  (to, wanted_x) = (after.at, from.x + after.x_speed)
+// The rule for a tick in the air. The runner keeps their depth, never comes to a wall or a ceiling,
+// and goes just where their speed takes them, unless one of those is just ahead.
+pub spec fn is_fair_flight(beams: [Beam], before: Flight, after: Flight) -> Bool {
+  (from, to, wanted_x) = (before.at, after.at, before.at.x + after.x_speed)
   to.depth == from.depth
-    and to.y == from.y + after.y_speed
+    and is_fair_height(beams, before, after)
     and is_between(from.x, to.x, wanted_x)
     and after.is_blocked == (to.x != wanted_x)
     and (every post in beams {
       not (walls_off(post, from) and reaches(from.x, to.x, post.start.x))
     })
     and (not after.is_blocked or any post in beams {
-      walls_off(post, from) and is_just_ahead(from.x, wanted_x, to.x, post.start.x, wall_clearance)
+      walls_off(post, from) and is_just_ahead(from.x, wanted_x, to.x, post.start.x, air_clearance)
     })
+}
+
+// Only gravity slows a rise, until the feet would come too close to a ceiling. Then they stop short
+// of it, or where they are if that's closer, and the rise is over.
+pub spec fn is_fair_height(beams: [Beam], before: Flight, after: Flight) -> Bool {
+  (from, to) = (before.at, after.at)
+  speed = max(before.y_speed - gravity, -fastest_fall)
+  is_free = after.y_speed == speed and to.y == from.y + speed
+  is_stopped = after.y_speed == 0 and to.y < from.y + speed and any rail in beams {
+    roofs_over(rail, from, to.x) and to.y == max(from.y, rail.start.y - air_clearance)
+  }
+
+  (is_free or is_stopped) and every rail in beams {
+    if roofs_over(rail, from, to.x) { to.y <= max(from.y, rail.start.y - air_clearance) }
+  }
 }
 
 // Gravity acts, and the player can steer.
@@ -48,6 +63,14 @@ pub spec fn walls_off(post: Beam, feet: Point) -> Bool {
   post.axis == :post
     and post.start.depth < feet.depth
     and 0 <= feet.y - post.start.y <= Axis.post.dy * Axis.post.steps
+}
+
+// `x` is where the feet get to across the page, as it is for a landing.
+pub spec fn roofs_over(rail: Beam, feet: Point, x: Int) -> Bool {
+  rail.axis == :rail
+    and rail.start.depth < feet.depth
+    and rail.start.y > feet.y
+    and 0 <= x - rail.start.x <= Axis.rail.dx * Axis.rail.steps
 }
 
 pub spec fn comes_down_to(rail: Beam, from: Point, to: Point) -> Bool {
@@ -81,10 +104,17 @@ pub spec fn is_fair_landing(beams: [Beam], from: Point, to: Point, landed: Footi
 // Moves the runner for one tick, and returns their footing if they land.
 pub fn Flight.fly(edit self, beams: [Beam], steering: Steering) -> Footing? {
   claim accelerates(old self, steering, self)
-  claim is_fair_flight(beams, old @at, self)
+  claim is_fair_flight(beams, old self, self)
   claim (result is none) == misses_every_rail(beams, old @at, @at)
   claim if result is some(landed) and are_regular(beams) {
     is_fair_landing(beams, old @at, @at, landed)
+  }
+
+  // Rising feet never come to a rail that's in front of them.
+  claim every rail in beams {
+    if rail.axis == :rail and rail.start.x <= @at.x <= rail.end().x {
+      rail.start.depth >= @at.depth or not (old @at.y < rail.start.y <= @at.y)
+    }
   }
 
   is_launched = steering.x * @x_speed > air_speed
@@ -134,13 +164,13 @@ fn drift(beams: [Beam], from: Point, to: Int) -> Int {
   }
 
   claim result == to or any beam in beams {
-    is_wall(beam, from) and is_just_ahead(from.x, to, result, beam.start.x, wall_clearance)
+    is_wall(beam, from) and is_just_ahead(from.x, to, result, beam.start.x, air_clearance)
   }
 
   var reached = to
   for beam in beams {
     if is_wall(beam, from) {
-      reached = stop_short(from.x, reached, beam.start.x, wall_clearance)
+      reached = stop_short(from.x, reached, beam.start.x, air_clearance)
     }
   }
 

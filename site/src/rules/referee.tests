@@ -3,6 +3,7 @@
 // Its geometry and its numbers are its own, so that it can't share a mistake with the code or with
 // the claims.
 import ./attempt { Attempt }
+import ./flight { Flight }
 import ./footing { Footing }
 import ./level { Level }
 import ./runner { Runner }
@@ -22,6 +23,9 @@ pub type Sight =
   | edge
   | wall
   | open_wall
+  | ceiling
+  | low_ceiling
+  | open_ceiling
   | landing
   | choice_of_rails
   | fall
@@ -164,14 +168,44 @@ fn Referee.judge_flight(edit self, before: Runner) {
 
   match @played.runner.stance {
     :on_beam(footing) => @judge_landing(before, footing, rails)
-    :in_air(flight) if flight.is_blocked => {
-      @sights.add(:wall)
+    :in_air(flight) => {
       expect to.depth == from.depth
-      expect walls.any(x => 0 < (x - to.x) * flight.x_speed.sign() <= twelve_pixels)
+      @judge_height(before, flight)
+      if flight.is_blocked {
+        @sights.add(:wall)
+        expect walls.any(x => 0 < (x - to.x) * flight.x_speed.sign() <= twelve_pixels)
+      } else {
+        expect to.x == from.x + flight.x_speed
+      }
     }
-    :in_air(flight) => expect to
-      == Point { x: from.x + flight.x_speed, y: from.y + flight.y_speed, depth: from.depth }
   }
+}
+
+fn Referee.judge_height(edit self, before: Runner, after: Flight) {
+  (from, to, speed) = (before.point(), after.at, free_y_speed(before))
+  overhead = @played.beams.filter(
+    it => it.axis == :rail and it.start.x <= to.x <= it.end().x and it.start.y > from.y
+  )
+  ceiling = overhead.filter(it => it.start.depth < from.depth).map(it => it.start.y).min()
+  if speed > 0 and ceiling is some(y) and y - (from.y + speed) < twelve_pixels {
+    is_low = y - from.y < twelve_pixels
+    @sights.add(if is_low { :low_ceiling } else { :ceiling })
+    expect (to.y, after.y_speed) == (if is_low { from.y } else { y - twelve_pixels }, 0)
+  } else {
+    if overhead.any(rail => rail.start.y <= to.y) { @sights.add(:open_ceiling) }
+    expect (to.y, after.y_speed) == (from.y + speed, speed)
+  }
+}
+
+// How far up a tick in the air would go, with nothing in the way.
+fn free_y_speed(before: Runner) -> Int {
+  (speed, is_jumping) = match before.stance {
+    :on_beam(footing) if footing.is_blocked => (0, true)
+    :on_beam(footing) => (footing.speed * footing.beam.axis.dy, true)
+    :in_air(flight) => (flight.y_speed, min(before.jump_wanted_ticks, before.jump_allowed_ticks) > 0)
+  }
+
+  if is_jumping { 488 + max(0, speed) / 3 } else { max(speed - 12, -1000) }
 }
 
 // `rails` are those that were under the runner's feet.

@@ -99,7 +99,7 @@ pub spec fn is_fair_move(beams: [Beam], before: Stance, steering: Steering, afte
 }
 
 pub spec fn flies(beams: [Beam], from: Flight, steering: Steering, to: Flight) -> Bool {
-  accelerates(from, steering, to) and is_fair_flight(beams, from.at, to)
+  accelerates(from, steering, to) and is_fair_flight(beams, from, to)
 }
 
 // The runner has a clear way to an end that nothing continues, and pushes on over it.
@@ -114,9 +114,9 @@ pub spec fn runs_off(beams: [Beam], from: Footing, way: Int, to: Flight) -> Bool
 
 // A jump is a flight upward, from just where the runner was.
 pub spec fn is_fair_jump(beams: [Beam], before: Stance, after: Stance) -> Bool {
-  after is :in_air(to)
-    and to.y_speed > 0
-    and any from: Point { before.is_at(from) and is_fair_flight(beams, from, to) }
+  after is :in_air(to) and any takeoff: Flight {
+    before.is_at(takeoff.at) and takeoff.y_speed >= jump_speed and is_fair_flight(beams, takeoff, to)
+  }
 }
 
 // Moves the runner for one tick. Returns true if they jumped.
