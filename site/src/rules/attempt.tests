@@ -70,9 +70,10 @@ test "a fall keeps the route as far as the rail that the runner comes back to" {
 test "a landing at another depth is a leap, and a flip isn't" {
   var attempt = Attempt(course)
   _ = attempt.hold(30, right)
-  attempt.flip()
   attempt.ask_to_jump()
-  _ = attempt.hold(90, Steering {})
+  _ = attempt.hold(30, Steering {})
+  attempt.flip()
+  _ = attempt.hold(60, Steering {})
   leaps = attempt.route.marks.filter(mark => mark.is_leap)
   expect leaps.map(mark => (mark.at.y, mark.at.depth)) == [(48 * 120, 320 * 120)]
 }

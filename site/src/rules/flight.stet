@@ -127,7 +127,9 @@ pub fn Flight.fly(edit self, beams: [Beam], steering: Steering) -> Footing? {
   from = @at
   x = drift(beams, from, from.x + @x_speed)
   @is_blocked = x != from.x + @x_speed
-  @at = Point { x, y: from.y + @y_speed, depth: from.depth }
+  y = rise(beams, Point { ..from, x }, from.y + @y_speed)
+  if y != from.y + @y_speed { @y_speed = 0 }
+  @at = Point { x, y, depth: from.depth }
 
   // A fast fall can come to several rails in one tick. The highest is first, and then the nearest.
   rails = beams.filter(beam => catches(beam, from, @at))
@@ -171,6 +173,36 @@ fn drift(beams: [Beam], from: Point, to: Int) -> Int {
   for beam in beams {
     if is_wall(beam, from) {
       reached = stop_short(from.x, reached, beam.start.x, air_clearance)
+    }
+  }
+
+  reached
+}
+
+// A rail is a ceiling if it's in front of the runner and over their feet.
+fn is_ceiling(beam: Beam, runner: Point) -> Bool {
+  beam.axis == :rail
+    and beam.start.depth < runner.depth
+    and beam.start.y > runner.y
+    and beam.start.x <= runner.x <= beam.end().x
+}
+
+// The y that a runner in the air gets to, who tries to go up or down to `to`.
+fn rise(beams: [Beam], from: Point, to: Int) -> Int {
+  claim is_between(from.y, result, to)
+  claim every beam in beams {
+    if is_ceiling(beam, from) { result <= max(from.y, beam.start.y - air_clearance) }
+  }
+
+  claim result == to
+    or (result < to and any beam in beams {
+      is_ceiling(beam, from) and result == max(from.y, beam.start.y - air_clearance)
+    })
+
+  var reached = to
+  for beam in beams {
+    if is_ceiling(beam, from) {
+      reached = stop_short(from.y, reached, beam.start.y, air_clearance)
     }
   }
 

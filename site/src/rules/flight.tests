@@ -35,3 +35,30 @@ test "a runner who comes down a hair's breadth from a post in front stays on the
   for _ in 0..10 { _ = footing.run(beams, push) }
   expect footing.is_blocked and (footing.point().x - post.start.x).sign() == offset.sign()
 }
+
+// One tick of a rise that would go 4 pixels up and 2.5 to the right, if nothing stopped it.
+fn after_rising(from: Point, beams: [Beam]) -> Flight {
+  var flight = Flight { at: from, x_speed: 300, y_speed: 492 }
+  expect flight.fly(beams, Steering { x: 1 }) is none
+  flight
+}
+
+test "a ceiling ends a rise and leaves the sideways speed, and never pushes the feet down" {
+  for (from, to) in [(34, 36), (36, 36), (47, 47)] {
+    expect after_rising(Point.from_pixels(0, from), [rail_at(49, -320), rail_at(48, -160)])
+      == Flight { at: Point { ..Point.from_pixels(0, to), x: 300 }, x_speed: 300, y_speed: 0 }
+  }
+}
+
+test "a rail's ends are part of the ceiling" {
+  end = 160 * units_per_pixel
+  for (x, y_speed) in [(-1, 480), (0, 0), (end, 0), (end + 1, 480)] {
+    expect after_rising(Point { x: x - 300, y: 0, depth: 0 }, [rail_at(2, -160)]).y_speed == y_speed
+  }
+}
+
+test "a rail that's behind, at the runner's depth or no higher is no ceiling, and nor is a ramp" {
+  ramp = Beam { start: Point.from_pixels(80, 2, depth: -320), axis: :ramp, tilt: 10 }
+  beam = each(rail_at(2, 160), rail_at(2, 0), rail_at(0, -160), rail_at(-2, -160), ramp)
+  expect after_rising(Point.from_pixels(80, 0), [beam]).at.y == 4 * units_per_pixel
+}

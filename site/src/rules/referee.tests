@@ -202,7 +202,8 @@ fn free_y_speed(before: Runner) -> Int {
   (speed, is_jumping) = match before.stance {
     :on_beam(footing) if footing.is_blocked => (0, true)
     :on_beam(footing) => (footing.speed * footing.beam.axis.dy, true)
-    :in_air(flight) => (flight.y_speed, min(before.jump_wanted_ticks, before.jump_allowed_ticks) > 0)
+    :in_air(flight) =>
+      (flight.y_speed, min(before.jump_wanted_ticks, before.jump_allowed_ticks) > 0)
   }
 
   if is_jumping { 488 + max(0, speed) / 3 } else { max(speed - 12, -1000) }

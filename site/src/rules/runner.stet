@@ -115,7 +115,9 @@ pub spec fn runs_off(beams: [Beam], from: Footing, way: Int, to: Flight) -> Bool
 // A jump is a flight upward, from just where the runner was.
 pub spec fn is_fair_jump(beams: [Beam], before: Stance, after: Stance) -> Bool {
   after is :in_air(to) and any takeoff: Flight {
-    before.is_at(takeoff.at) and takeoff.y_speed >= jump_speed and is_fair_flight(beams, takeoff, to)
+    before.is_at(takeoff.at)
+      and takeoff.y_speed >= jump_speed
+      and is_fair_flight(beams, takeoff, to)
   }
 }
 

@@ -100,3 +100,16 @@ test "a jump goes just as high from anywhere in a rush, and higher than a launch
 
   expect heights == [148, 148, 148, 78]
 }
+
+test "a rail in front stops a launch from a ramp, and the runner drops at the same sideways speed" {
+  ramp = Beam { start: Point.from_pixels(0, 0), axis: :ramp, tilt: -10 }
+  roof = Beam { start: Point.from_pixels(40, 90, depth: -320), axis: :rail }
+  var runner = Runner { stance: :on_beam(Footing { beam: ramp, step: 0, speed: 60 }) }, top = 0
+  for _ in 0..60 {
+    _ = runner.tick([ramp, roof], right)
+    top = max(top, runner.point().y)
+  }
+
+  expect top == 78 * units_per_pixel
+  expect runner.stance is :in_air(flight) and flight.x_speed == 640 and flight.y_speed < 0
+}

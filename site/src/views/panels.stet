@@ -56,7 +56,7 @@ pub view Help() {
     <ul>
       <li>
         <b class="front">"Red beams"</b>
-        " are in front of you, and block you where they cross your beam. Red posts stop you in the air too."
+        " are in front of you, and block you where they cross your beam. Red posts stop you in the air too, and red rails stop a jump."
       </li>
       <li><b class="behind">"Blue beams"</b> " are behind you, and pass underneath."</li>
       <li><b>"Ramps"</b> " run downhill to their near end, the way that the arrow points."</li>
