@@ -192,3 +192,34 @@ test "a red rail stops a jump in The Tower too" {
   attempt.ask_to_jump()
   expect attempt.peak_and_rest().0 == stopped_at
 }
+
+test "a jump through the top of figure 2's door goes in" {
+  var attempt = Attempt(levels.all[1]), cues = copy levels.all[1].solution
+  for _ in 0..651 {
+    push = pilot.follow(edit cues, edit attempt)
+    _ = attempt.tick(push)
+  }
+
+  expect attempt.runner.point().x / units_per_pixel == 2570
+  attempt.ask_to_jump()
+  expect attempt.hold(200, right) == [:jumped, :finished]
+  expect (attempt.ticks, attempt.falls) == (661, 0)
+}
+
+// Whether a door takes a runner who stands this many pixels to the right of its middle, and above
+// its sill.
+fn goes_in(across: Int, up: Int) -> Bool {
+  var attempt = Attempt(Level { ..course, exit: Point.from_pixels(30 - across, -up, depth: 800) })
+  attempt.tick(Steering { y: -1 }) == :finished
+}
+
+test goes_in {
+  30, 58   => true
+  -30, 58  => true
+  30, -30  => true
+  -30, -30 => true
+  0, 59    => false
+  31, 0    => false
+  -31, 0   => false
+  0, -31   => false
+}
