@@ -126,11 +126,17 @@ pub spec fn drops_out(beams: [Beam], before: Runner, push: Steering) -> Bool {
   }
 }
 
-// The place that's `rise` pixels above the feet is within 30 pixels of the thing, across and up.
-pub spec fn is_within_reach(feet: Point, rise: Int, thing: Point) -> Bool {
+// The waist, which is 18 pixels above the feet, is within 30 pixels of the spark, across and up.
+pub spec fn is_within_reach(feet: Point, spark: Point) -> Bool {
   reach = 30 * units_per_pixel
-  -reach <= thing.x - feet.x <= reach
-    and -reach <= thing.y - feet.y - rise * units_per_pixel <= reach
+  -reach <= spark.x - feet.x <= reach
+    and -reach <= spark.y - feet.y - 18 * units_per_pixel <= reach
+}
+
+// The feet are within 30 pixels of the door's middle, and from 30 below its sill to 58 above.
+pub spec fn is_in_doorway(feet: Point, sill: Point) -> Bool {
+  -30 * units_per_pixel <= feet.x - sill.x <= 30 * units_per_pixel
+    and -30 * units_per_pixel <= feet.y - sill.y <= 58 * units_per_pixel
 }
 
 pub fn Attempt.tick(edit self, push: Steering) -> Happening? {
@@ -145,15 +151,15 @@ pub fn Attempt.tick(edit self, push: Steering) -> Happening? {
     == old @ticks + if old @is_finished or (is_paused and old @ticks == 0) { 0 } else { 1 }
 
   // Only the door ends an attempt. A runner within reach of a spark finds it, and otherwise one
-  // within reach of the door goes in.
+  // in the doorway goes in.
   claim @is_finished == (old @is_finished or result == :finished)
   claim if not is_paused and result != :fell {
     (result == :found_spark)
-      == any spark in old @sparks_left { is_within_reach(@runner.point(), 18, spark) }
+      == any spark in old @sparks_left { is_within_reach(@runner.point(), spark) }
   }
 
   claim if not is_paused and result != :fell and result != :found_spark {
-    (result == :finished) == is_within_reach(@runner.point(), 0, @level.exit)
+    (result == :finished) == is_in_doorway(@runner.point(), @level.exit)
   }
 
   // Only a fall starts a rest, which runs out.

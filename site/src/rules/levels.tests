@@ -1,7 +1,7 @@
 import ./attempt { Attempt, ticks_per_second }
 import ./crossing { clearance, find_crossing }
 import ./pilot
-import ./space { Beam }
+import ./space { Beam, units_per_pixel }
 
 pub fn play_solution(course: Level) -> Attempt {
   var played = Attempt(course), cues = copy course.solution
@@ -26,6 +26,12 @@ test "each level starts on one of its rails and ends at one of its corners" {
   course = all[each(0..all.size)]
   expect course.beams().has(Beam { start: course.start, axis: :rail })
   expect course.beams().any(beam => beam.has_corner(course.exit))
+}
+
+// A tick that finds a spark doesn't try the door, and each reaches 30 pixels across.
+test "no spark can be found from the doorway, where it could make the runner miss the door" {
+  course = all[each(0..all.size)]
+  expect course.sparks.all(it => (it.x - course.exit.x).abs() > 60 * units_per_pixel)
 }
 
 // For each beam that crosses `own`, where it does so and how far behind it is.
