@@ -11,6 +11,7 @@ pub const ticks_per_second = 120
 const first_step = 720
 const touching_distance = 30 * units_per_pixel
 const waist_height = 18 * units_per_pixel
+const door_height = 58 * units_per_pixel
 const longest_drop = 280 * units_per_pixel
 
 // After a fall, the runner waits for a moment, so that the player can find them again.
@@ -129,8 +130,7 @@ pub spec fn drops_out(beams: [Beam], before: Runner, push: Steering) -> Bool {
 // The waist, which is 18 pixels above the feet, is within 30 pixels of the spark, across and up.
 pub spec fn is_within_reach(feet: Point, spark: Point) -> Bool {
   reach = 30 * units_per_pixel
-  -reach <= spark.x - feet.x <= reach
-    and -reach <= spark.y - feet.y - 18 * units_per_pixel <= reach
+  -reach <= spark.x - feet.x <= reach and -reach <= spark.y - feet.y - 18 * units_per_pixel <= reach
 }
 
 // The feet are within 30 pixels of the door's middle, and from 30 below its sill to 58 above.
@@ -252,7 +252,7 @@ fn Attempt.meet_level(edit self) -> Happening? {
     return :found_spark
   }
 
-  if is_touching(feet, Point { ..@level.exit, y: @level.exit.y + waist_height }) {
+  if is_at_door(feet, @level.exit) {
     @is_finished = true
     @route.finish(@runner.stance.converted(@reading), @level.exit, proof_only(@level.beams()))
     return :finished
@@ -269,4 +269,9 @@ fn Attempt.meet_level(edit self) -> Happening? {
 // Things touch if they look as if they do, whatever their depths are.
 fn is_touching(feet: Point, thing: Point) -> Bool {
   max((thing.x - feet.x).abs(), (thing.y - feet.y - waist_height).abs()) <= touching_distance
+}
+
+fn is_at_door(feet: Point, sill: Point) -> Bool {
+  (feet.x - sill.x).abs() <= touching_distance
+    and -touching_distance <= feet.y - sill.y <= door_height
 }
