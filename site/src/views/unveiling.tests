@@ -1,5 +1,7 @@
 import test_tabs { BrowserTab, css, open_blank_tab, wait }
-import ../helpers { finish_first_level, lines_of, numbers_in, open_game, runner_at, visit_muted }
+import ../helpers {
+  finish_first_level, hold, lines_of, numbers_in, open_game, runner_at, visit_muted,
+}
 
 with test_tabs
 
@@ -99,4 +101,45 @@ test "the keyboard can reach the scaffold, turn it each way and zoom it" {
   expect view_width(tab) < 0.9 * whole
   tab.press("-")
   expect view_width(tab).is_near(whole, 1.0)
+}
+
+// Leaps from figure 1's front rail to the one that it starts on, runs back and forth on that, and
+// then finishes.
+fn finish_after_pacing(tab: BrowserTab, time: Duration) {
+  tab.set_frame_rate(10)
+  hold(tab, "left", 200ms)
+  wait(1s)
+  hold(tab, "right", 300ms)
+  wait(200ms)
+  tab.press("space")
+  wait(1s)
+  tab.press("f")
+  for _ in 0..time.ms() / 2000 {
+    hold(tab, "right", 1s)
+    hold(tab, "left", 1s)
+  }
+
+  wait(200ms)
+  tab.press("f")
+  finish_first_level(tab)
+}
+
+// Where the dot beside a label is, as "x y".
+fn terminus(tab: BrowserTab, n: Int) -> Text {
+  lines_of(tab, ".terminus:nth-of-type({n})")[0].replace("h0.01", "")
+}
+
+test "after ten minutes of running, the route is drawn from start to exit, with both its leaps" {
+  set_time_limit(300s)
+  tab = open_game()
+  finish_after_pacing(tab, 10m)
+  wait(4s)
+  expect tab.texts(css(".labels text")) == ["start", "exit"]
+  expect tab.is_visible("2 leaps through depth")
+  expect lines_of(tab, "path.leaps").size == 2
+
+  stretches = lines_of(tab, ".stretches")
+  expect stretches[0].starts_with("{terminus(tab, 1)} L ")
+  expect stretches[2].ends_with(" L {terminus(tab, 2)}")
+  expect stretches.sum(line => line.split('L').list().size) <= 3000
 }
