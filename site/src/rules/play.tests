@@ -17,6 +17,9 @@ fn play(edit judge: Referee, moves: [Move]) {
       :flip => judge.flip()
     }
   }
+
+  size = judge.played.route.marks.size
+  for room in [1, size / 4 + 1, size / 2 + 1, size] { judge.judge_drawing(room) }
 }
 
 // Follows a level's solution for a while, so that play can start anywhere.

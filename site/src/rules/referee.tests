@@ -224,11 +224,33 @@ fn Referee.judge_landing(edit self, before: Runner, footing: Footing, rails: [Be
 }
 
 fn Referee.judge_route(edit self, old_size: Int, has_leaped: Bool) {
-  marks = @played.route.marks[old_size - 1..]
+  marks: List<Mark> = @played.route.marks[old_size - 1..]
   if not @played.is_finished {
     expect marks[1..].count(it => it.is_leap) == if has_leaped { 1 } else { 0 }
   }
 
+  @judge_pieces(marks)
+}
+
+// However little room it has, a drawing of the route goes the whole way, and by the same leaps.
+pub fn Referee.judge_drawing(edit self, room: Int) {
+  route = @played.route
+  drawn = route.abridged(room, @built)
+  expect drawn.marks.first() == route.marks.first() and drawn.marks.last() == route.marks.last()
+  expect drawn.leaps() == route.leaps()
+  if route.marks.size <= room { expect drawn == route }
+
+  // Its marks are the route's, in the same order.
+  var matched = 0
+  for mark in route.marks {
+    if drawn.marks.get(matched) == mark { matched += 1 }
+  }
+
+  expect matched == drawn.marks.size
+  @judge_pieces(drawn.marks)
+}
+
+fn Referee.judge_pieces(edit self, marks: [Mark]) {
   for i in 1..marks.size {
     (from, to) = (marks[i - 1].at, marks[i].at)
     if marks[i].is_leap {

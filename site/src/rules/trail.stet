@@ -45,6 +45,13 @@ pub spec fn is_on_ramp(point: Point, beam: Beam) -> Bool {
 
 pub spec fn Trail.leap_count(self) -> Int { @marks.count(mark => mark.is_leap) }
 
+// The two ends of each leap, in order.
+pub spec fn leaps_among(marks: [Mark]) -> [[Point]] {
+  if marks.size < 2 { return [] }
+  (from, mark) = (marks[marks.size - 2].at, marks[marks.size - 1])
+  leaps_among(marks[..marks.size - 1]) + if mark.is_leap { [[from, mark.at]] } else { [] }
+}
+
 pub spec fn Trail.tip(self) -> Point { @marks[@marks.size - 1].at }
 
 // The last mark is on the runner's ramp, or if they aren't on one, at their depth.
@@ -190,6 +197,7 @@ pub fn Trail.stretches(self) -> List<List<Point>> {
 
 pub fn Trail.leaps(self) -> List<List<Point>> {
   claim if not @marks[0].is_leap { result.size == @leap_count() }
+  claim result == leaps_among(@marks)
 
   var leaps = List<List<Point>>()
   for i in 1..@marks.size {
@@ -197,6 +205,17 @@ pub fn Trail.leaps(self) -> List<List<Point>> {
   }
 
   leaps
+}
+
+// The route as the reveal draws it, which has room for about `most` marks.
+pub fn Trail.abridged(self, most: Int, beams: [Beam]) -> Trail {
+  require most > 0
+  claim if @marks.size <= most { result == self }
+  claim result.marks[0] == @marks[0] and result.tip() == @tip()
+  claim leaps_among(result.marks) == leaps_among(@marks)
+  claim if @is_fair(beams) { result.is_fair(beams) }
+
+  @latest(most)
 }
 
 // The last `count` marks.

@@ -27,6 +27,7 @@ pub view Unveiling(played: Attempt, frame: Frame) {
   var zoom = 1.0
   var pointers = Pointers()
   live solid = Turntable(played.level, played.reading)
+  live drawn = played.route.abridged(most_marks, played.level.beams())
   live turn = ease(@seconds, 0.9, 3.9)
   live angle = Angle {
     yaw: 0.7 * @turn * @sway.cos() + (@dragged?.yaw else 0.0),
@@ -82,7 +83,7 @@ pub view Unveiling(played: Attempt, frame: Frame) {
   >
     <Cubes course={played.level} solid={@solid} angle={@angle}/>
     <Route
-      route={played.route.latest(most_marks)}
+      route={@drawn}
       solid={@solid}
       angle={@angle}
       seconds={@seconds}
