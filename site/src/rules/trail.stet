@@ -207,7 +207,8 @@ pub fn Trail.leaps(self) -> List<List<Point>> {
   leaps
 }
 
-// The route as the reveal draws it, which has room for about `most` marks.
+// The route as the reveal draws it, straightened until it has at most `most` marks. It has more
+// only if its leaps and ramps need them.
 pub fn Trail.abridged(self, most: Int, beams: [Beam]) -> Trail {
   require most > 0
   claim if @marks.size <= most { result == self }
@@ -215,7 +216,56 @@ pub fn Trail.abridged(self, most: Int, beams: [Beam]) -> Trail {
   claim leaps_among(result.marks) == leaps_among(@marks)
   claim if @is_fair(beams) { result.is_fair(beams) }
 
-  @latest(most)
+  // Once the slack has passed the route's whole length, more of it wouldn't help.
+  length = @meters_on_paper() / meters_per_side * F64(side * units_per_pixel)
+  var route = self, slack = F64(units_per_pixel)
+  while route.marks.size > most and slack < 2.0 * length {
+    route = route.straightened(slack, beams)
+    slack *= 2.0
+  }
+
+  route
+}
+
+// Takes each shortcut that saves at most `slack` on paper, and skips no leap and no ramp's end.
+fn Trail.straightened(self, slack: F64, beams: [Beam]) -> Trail {
+  claim result.marks[0] == @marks[0] and result.tip() == @tip()
+  claim leaps_among(result.marks) == leaps_among(@marks)
+  claim if @is_fair(beams) { result.is_fair(beams) }
+
+  var route = Trail { marks: [@marks[0]] }, walked = 0.0
+  for i in 1..@marks.size {
+    invariant route.marks[0] == @marks[0] and leaps_among(route.marks) == leaps_among(@marks[..i])
+    invariant if i == @marks.size or @marks[i].is_leap { route.tip() == @marks[i - 1].at }
+    invariant if @is_fair(beams) {
+      route.is_fair(beams) and (i == @marks.size or is_fair_piece(beams, route.tip(), @marks[i]))
+    }
+
+    (kept, mark) = (route.marks[route.marks.size - 1].at, @marks[i])
+    walked += distance(@marks[i - 1].at, mark.at)
+    is_skipped = @marks.get(i + 1) is some(next)
+      and not (mark.is_leap or next.is_leap)
+      and walked + distance(mark.at, next.at) <= distance(kept, next.at) + slack
+      and can_join(beams, kept, next.at)
+    if not is_skipped {
+      route.mark(mark.at, is_leap: mark.is_leap)
+      walked = 0.0
+    }
+  }
+
+  route
+}
+
+fn distance(from: Point, to: Point) -> F64 { F64(to.x - from.x).hypot(F64(to.y - from.y)) }
+
+// Whether a straight line between the two keeps its depth, or goes along one ramp.
+fn can_join(beams: [Beam], from: Point, to: Point) -> Bool {
+  from.depth == to.depth or beams.any(beam => lies_on_ramp(from, beam) and lies_on_ramp(to, beam))
+}
+
+fn lies_on_ramp(point: Point, beam: Beam) -> Bool {
+  step = (point.x - beam.start.x) / Axis.ramp.dx
+  beam.axis == :ramp and beam.has_step(step) and beam.at(step) == point
 }
 
 // The last `count` marks.

@@ -52,3 +52,25 @@ test "a door beside a ramp takes the route off the ramp, and then through depth"
   expect route.stretches()
     == [[ramp.start, ramp.at(1200), Point { ..door, depth: ramp.at(1200).depth }], [door]]
 }
+
+test "a route that doesn't fit loses its straight runs first, and keeps its turns" {
+  var route = Trail(Point.from_pixels(0, 0))
+  for x in [20, 40, 60, 40, 20] { route.pass(Point.from_pixels(x, 0)) }
+  for y in [20, 40, 60] { route.pass(Point.from_pixels(20, y)) }
+  expect route.abridged(9, []) == route
+  expect route.abridged(8, []).stretches()
+    == [[(0, 0), (60, 0), (20, 0), (20, 60)].map(((x, y)) => Point.from_pixels(x, y))]
+}
+
+test "an hour of going up and down one ramp fits" {
+  var route = Trail(ramp.start)
+  for i in 0..50_000 { route.pass(ramp.at(240 * (8 - (i % 16 - 8).abs()))) }
+  expect route.marks.size == 50_000 and route.abridged(3000, [ramp]).marks.size <= 3000
+}
+
+test "with no room at all, a route keeps the corner between two ramps that are in line" {
+  next = Beam { ..ramp, start: ramp.end() }
+  var route = Trail(ramp.start)
+  for point in [ramp.at(960), ramp.end(), next.at(960), next.end()] { route.pass(point) }
+  expect route.abridged(1, [ramp, next]).stretches() == [[ramp.start, ramp.end(), next.end()]]
+}

@@ -12,7 +12,7 @@ import ../rules/trail { Trail }
 
 const radians_per_pixel = 0.006
 
-// This is over two minutes of running. Drawing much more would make the turn stutter.
+// Drawing many more would make the turn stutter, so a longer route is drawn more coarsely.
 const most_marks = 3000
 
 // Rises smoothly from 0 to 1 between two times.
@@ -84,10 +84,11 @@ pub view Unveiling(played: Attempt, frame: Frame) {
     <Cubes course={played.level} solid={@solid} angle={@angle}/>
     <Route
       route={@drawn}
+      is_whole={played.route.marks.size <= most_marks}
       solid={@solid}
       angle={@angle}
-      seconds={@seconds}
     />
+    <Bead route={played.route} solid={@solid} angle={@angle} seconds={@seconds}/>
     <g class="labels" font-size={@wide_shot.frame.height * 20.0 / frame.height} opacity={@turn}>
       <Label text="start" at={@solid.project(played.route.marks[0].at, @angle)}/>
       <Label text="exit" at={@solid.project(played.level.exit, @angle)}/>
@@ -116,18 +117,22 @@ view Cubes(course: Level, solid: Turntable, angle: Angle) {
   <path class="edges" d={path_of(@edges, solid, angle)}/>
 }
 
-view Route(route: Trail, solid: Turntable, angle: Angle, seconds: F64) {
+view Route(route: Trail, is_whole: Bool, solid: Turntable, angle: Angle) {
   live stretches = route.stretches()
   live run_path = path_of(@stretches, solid, angle)
 
-  // A bead runs along the route again and again.
+  // A long route is a lot to paint even with few marks, and its glow would double that.
+  if is_whole { <path class="glow" d={@run_path}/> }
+  <path class="stretches" d={@run_path}/>
+  <path class="leaps" d={path_of(route.leaps(), solid, angle)}/>
+}
+
+// A bead runs along the route again and again. It needs all of the marks, to keep an even pace.
+view Bead(route: Trail, solid: Turntable, angle: Angle, seconds: F64) {
   live progress = (seconds * 24.0).floor_mod(F64(route.marks.size))
   live index = @progress.to_int_clamped(0, route.marks.size - 1)
   live behind = solid.project(route.marks[@index].at, angle)
   live ahead = solid.project(route.marks[min(@index + 1, route.marks.size - 1)].at, angle)
 
-  <path class="glow" d={@run_path}/>
-  <path class="stretches" d={@run_path}/>
-  <path class="leaps" d={path_of(route.leaps(), solid, angle)}/>
   <path class="bead" d="M{@behind.toward(@ahead, @progress - F64(@index)).pair()}h0.01"/>
 }

@@ -21,6 +21,7 @@ test "at the exit, the same drawing turns, and a leap that was hidden opens out"
     numbers_in(lines_of(tab, "path.leaps")[0].replace(" L", "")) else panic("not a line")
   expect to_x > from_x + 300.0
   expect lines_of(tab, ".stretches").size == 2
+  expect lines_of(tab, ".glow") == lines_of(tab, ".stretches")
 }
 
 test "the results say how the run went, and the level can be run again" {
@@ -142,4 +143,5 @@ test "after ten minutes of running, the route is drawn from start to exit, with 
   expect stretches[0].starts_with("{terminus(tab, 1)} L ")
   expect stretches[2].ends_with(" L {terminus(tab, 2)}")
   expect stretches.sum(line => line.split('L').list().size) <= 3000
+  expect tab.count(css(".glow")) == 0
 }
