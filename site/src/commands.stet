@@ -16,7 +16,11 @@ pub const all: List<Command<Order>> = [
 var listener = Listener()
 
 pub fn press(key: KeyEvent) {
-  if not key.repeat and @listener.press(key, all) is some(order) { run(order) }
+  if order_for(edit @listener, key) is some(order) { run(order) }
+}
+
+fn order_for(edit keys: Listener, key: KeyEvent) -> Order? {
+  if key.repeat { none } else { keys.press(key, all) }
 }
 
 pub fn run(order: Order) {
