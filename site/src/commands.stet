@@ -1,4 +1,5 @@
 // What the toolbar's buttons and their keys do.
+import unicode
 import widgets/shortcuts { Command, Listener }
 import ./game
 import ./sound
@@ -20,7 +21,21 @@ pub fn press(key: KeyEvent) {
 }
 
 fn order_for(edit keys: Listener, key: KeyEvent) -> Order? {
-  if key.repeat { none } else { keys.press(key, all) }
+  if key.repeat { none } else { keys.press(in_latin(key), all) }
+}
+
+// A key that types another alphabet's letter, in either case, counts as the letter that's in its
+// place on a US keyboard.
+fn in_latin(key: KeyEvent) -> KeyEvent {
+  place = key.code.strip_prefix("Key") else return key
+  if key.key.is_empty() or not key.key.chars.all(is_non_latin_letter) { return key }
+  KeyEvent { ..key, key: place.lower_ascii(), shift: false }
+}
+
+// Scripts such as Devanagari and Thai put vowel signs and tone marks on their letter keys.
+fn is_non_latin_letter(character: Char) -> Bool {
+  (unicode.is_letter(character) or unicode.mark_category(character) is not none)
+    and unicode.script(character) is not :latin | :common | :inherited
 }
 
 pub fn run(order: Order) {
