@@ -227,7 +227,7 @@ pub fn Trail.abridged(self, most: Int, beams: [Beam]) -> Trail {
   route
 }
 
-// Takes each shortcut that saves at most `slack` on paper, and skips no leap and no ramp's end.
+// Takes each shortcut that saves at most `slack` on paper, skips no leap and changes depth fairly.
 fn Trail.straightened(self, slack: F64, beams: [Beam]) -> Trail {
   claim result.marks[0] == @marks[0] and result.tip() == @tip()
   claim leaps_among(result.marks) == leaps_among(@marks)
