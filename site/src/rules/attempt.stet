@@ -215,6 +215,7 @@ pub fn Attempt.tick(edit self, push: Steering) -> Happening? {
 
   before = @runner
   has_jumped = @move_runner(push)
+  prove is_fair_tick(@beams, before, push, @runner)
   if @meet_level() is some(happening) { return happening }
   if has_jumped { return :jumped }
   if @runner.is_blocked() and not before.is_blocked() { :bumped } else { none }
