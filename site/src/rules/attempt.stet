@@ -112,6 +112,13 @@ fn flipped_twice(take attempt: Attempt) -> Attempt {
   attempt
 }
 
+// Two flips restore everything, so any number of pairs only has to be counted.
+pub fn Attempt.count_pairs_of_flips(edit self, pairs: u32) {
+  claim identical(self, Attempt { ..old self, flips: @flips }) and @flips == old @flips + 2 * pairs
+
+  @flips += 2 * Int(pairs)
+}
+
 pub fn Attempt.ask_to_jump(edit self) {
   claim identical(self, Attempt { ..old self, runner: @runner })
   claim @runner.stance == old @runner.stance
