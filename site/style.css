@@ -27,3 +27,6 @@
 }
 
 .game.dark { --paper: var(--night); --ink: #f3eee2; --faded-ink: #a9aecb }
+
+/* At the bottom, a toast would cover the pads. */
+.toasts { --toasts-inset: 6.5rem 1rem auto auto }

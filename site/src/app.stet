@@ -1,3 +1,5 @@
+import widgets/dialog { ConfirmDialog }
+import widgets/toasts { ToastList }
 import widgets/tooltips { Tooltips }
 import ./commands
 import ./controls
@@ -49,6 +51,8 @@ view Page() {
     <Heading/>
     if game.panel == :levels { <LevelPicker/> }
     if game.panel == :help { <Help/> }
+    <ConfirmDialog/>
     <Tooltips/>
+    <ToastList/>
   </main>
 }

@@ -1,9 +1,13 @@
 // The attempt that's being played, and the clock that drives it.
+import widgets/toasts
 import ./controls { Control }
 import ./progress
-import ./rules/attempt { Attempt, ticks_per_second }
+import ./rules/attempt { Attempt, Happening, ticks_per_second }
+import ./rules/figure { Figure }
 import ./rules/levels
 import ./rules/pilot { Cue }
+import ./rules/run { Input, Recorder }
+import ./shelf
 import ./sound
 
 const tick_ms = 1000.0 / F64(ticks_per_second)
@@ -11,28 +15,51 @@ const tick_ms = 1000.0 / F64(ticks_per_second)
 // A hidden tab gets no frames, and shouldn't make up for them when it's shown again.
 const longest_frame_ms = 100.0
 
+pub const no_run_reason =
+  "Show me and Share need a run. Reach the door with every spark, in two minutes or less."
+
 pub type Panel = levels | help
 
-pub var level_index = progress.first_unfinished()
-pub var played = Attempt(levels.all[@level_index])
+// One of the eight, by its index, or one of the player's own, by its id on the shelf.
+pub type Choice = given(Int) | own(Text)
+
+// What Show me has left to do.
+type Guide = cues(List<Cue>) | inputs(Deque<Input>)
+
+pub var chosen = Choice.given(progress.first_unfinished())
+pub var played = Attempt(levels.all[progress.first_unfinished()])
 pub var panel: Panel? = none
+var recorder = Recorder()
+var guide: Guide? = none
 
-// What's left of the level's solution, while that's being shown.
-var cues: List<Cue>? = none
-pub live is_showing = @cues is not none
+pub live is_showing = @guide is not none
+pub live own_figure: Figure? = if @chosen is :own(id) { shelf.get(id) } else { none }
+pub live lacks_run = @chosen is :own(_) and @own_figure?.run is none
 
-pub fn start(index: Int) {
-  @level_index = index
-  @played = Attempt(levels.all[index])
-  @cues = none
+pub fn start(choice: Choice) {
+  @played = Attempt(match choice {
+    :given(index) => levels.all[index]
+    :own(id) => shelf.get(id)?.playable() else return start_afresh()
+  })
+
+  @chosen = choice
+  @recorder = Recorder()
+  @guide = none
   close_panel()
 }
 
-pub fn restart() { start(@level_index) }
+pub fn start_afresh() { start(:given(progress.first_unfinished())) }
+
+pub fn restart() { start(@chosen) }
 
 pub fn show_solution() {
+  if @lacks_run { return toasts.show(no_run_reason) }
   restart()
-  @cues = @played.level.solution
+  @guide = if @own_figure?.run is some(kept) {
+    :inputs(Deque.of(kept.inputs()))
+  } else {
+    :cues(@played.level.solution)
+  }
 }
 
 pub fn open(which: Panel) {
@@ -53,8 +80,8 @@ pub fn press(source: Str, control: Control) {
   if @is_showing { restart() }
   take_focus()
   match control {
-    :jump => @played.ask_to_jump()
-    :flip => @played.flip()
+    :jump => @recorder.ask_to_jump(edit @played)
+    :flip => @recorder.flip(edit @played)
     :left | :right | :up | :down => controls.hold(source, control)
   }
 }
@@ -83,19 +110,28 @@ task keep_time {
 }
 
 fn tick() {
-  push = if edit @cues is some(cues) {
-    pilot.follow(edit cues, edit @played)
-  } else {
-    controls.push
-  }
-
-  happening = @played.tick(push) else return
+  happening = advance() else return
   sound.play(happening)
   if happening == :finished { finish() }
+}
+
+fn advance() -> Happening? {
+  match edit @guide {
+    none => @recorder.tick(edit @played, controls.push)
+    some(:inputs(inputs)) => (try inputs.pop_front()).play(edit @played)
+    some(:cues(cues)) => {
+      push = pilot.follow(edit cues, edit @played)
+      @played.tick(push)
+    }
+  }
 }
 
 fn finish() {
   // The direction pad is about to go, and so will never hear the thumb lift.
   controls.release_all()
-  if not @is_showing { progress.save(@played) }
+  if @is_showing { return }
+  match @chosen {
+    :given(_) => progress.save(@played)
+    :own(id) => shelf.change(id, it => it.finish(@played, @recorder.run))
+  }
 }

@@ -1,7 +1,8 @@
 // Which part of the page the window shows. It depends only on where the runner is drawn, with no
 // easing, so nothing is still drifting when the player flips.
 import ../rules/level { Bounds }
-import ./pen { Spot, pixels }
+import ../rules/space { Point }
+import ./pen { Spot, pixels, spot_of }
 
 const least_width = 720.0
 const least_height = 720.0
@@ -48,15 +49,27 @@ pub fn Frame.follow(self, runner: Spot, bounds: Bounds) -> Shot {
 
 // At a zoom of 1, this shows all of the spots in the part of the window that's above the results.
 pub fn Frame.fit(self, spots: [Spot], zoom: F64) -> Shot {
-  var low = spots[0], high = spots[0]
+  (low, high) = extremes(spots)
+  scale = max((high.x - low.x) / (0.88 * @width), (high.y - low.y) / (0.58 * @height)) / zoom
+  frame = Frame { width: @width * scale, height: @height * scale }
+  Shot { center: low.toward(high, 0.5).moved(0.0, 0.07 * frame.height), frame }
+}
+
+// The least that shows all of some points, with a margin. With none, it shows the origin.
+pub fn Shot.around(points: [Point], margin: F64 = 0.0) -> Shot {
+  (low, high) = extremes(points.map(spot_of))
+  frame = Frame { width: high.x - low.x + 2.0 * margin, height: high.y - low.y + 2.0 * margin }
+  Shot { center: low.toward(high, 0.5), frame }
+}
+
+fn extremes(spots: [Spot]) -> (Spot, Spot) {
+  var low = spots.first() else Spot { x: 0.0, y: 0.0 }, high = low
   for spot in spots {
     low = Spot { x: min(low.x, spot.x), y: min(low.y, spot.y) }
     high = Spot { x: max(high.x, spot.x), y: max(high.y, spot.y) }
   }
 
-  scale = max((high.x - low.x) / (0.88 * @width), (high.y - low.y) / (0.58 * @height)) / zoom
-  frame = Frame { width: @width * scale, height: @height * scale }
-  Shot { center: low.toward(high, 0.5).moved(0.0, 0.07 * frame.height), frame }
+  (low, high)
 }
 
 pub fn Shot.toward(self, other: Shot, share: F64) -> Shot {

@@ -1,5 +1,4 @@
 import ../rules/levels
-import ./pen { spot_of }
 
 test "on a phone or a wide screen, a runner at any corner is in view, with room to jump" {
   course = levels.all[each(0..levels.all.size)]

@@ -15,7 +15,7 @@ h1 { margin: 0; font: clamp(1.1rem, 3.2vh, 1.6rem) / 1.15 var(--font-heading); t
 .cover h1 { font-size: clamp(1.6rem, min(4.6vw, 8vh), 4.5rem) }
 .near { color: var(--front) }
 .far { color: var(--behind) }
-.caption { margin: 0.2rem 0 0; color: var(--faded-ink); font: italic 1.15rem var(--font-heading) }
+.caption { margin: 0.2rem 0 0; color: var(--faded-ink); font: italic 1.15rem var(--font-heading); white-space: pre-wrap; overflow-wrap: anywhere }
 .showing { width: fit-content; margin-top: 0.4rem; padding: 0.2rem 0.7rem; border-radius: 1rem; background: var(--gold); color: var(--ink) }
 
 .score { display: flex; align-items: center; gap: 0.5rem; height: 2.25rem; font: 1.25rem var(--font-heading) }

@@ -6,7 +6,7 @@ import ../sound
 import ./words { caption, time_text }
 
 pub view Heading() {
-  live is_cover = game.level_index == 0 and game.played.ticks == 0
+  live is_cover = game.chosen == :given(0) and game.played.ticks == 0
   live is_flipped = game.played.reading == :from_below
 
   <header class="heading" class.cover={@is_cover}>
@@ -21,7 +21,7 @@ pub view Heading() {
           "Far"
         </span>
       </h1>
-      <p class="caption">{caption(game.level_index)}</p>
+      <p class="caption">{caption(game.chosen, game.played.level.name)}</p>
       if game.is_showing and not game.played.is_finished {
         <p class="showing" role="status">"Here's one way through. Move to try it yourself."</p>
       }
@@ -34,12 +34,14 @@ pub view Heading() {
     }
     <div class="tools">
       for command in commands.all key command.label {
+        is_unavailable = command.id == :show and game.lacks_run
         <button
           class="ghost"
           class.icon={command.id != :show}
           aria-label={command.label}
           aria-pressed={if command.id == :mute { sound.is_muted } else { none }}
-          data-tip={command.label}
+          aria-disabled={if is_unavailable { true } else { none }}
+          data-tip={if is_unavailable { game.no_run_reason } else { command.label }}
           data-tip-keys={command.keys.upper_ascii()}
           on.click={commands.run(command.id)}
         >

@@ -8,17 +8,18 @@ h2 { font: 1.6rem var(--font-heading); outline: none }
 
 .plate {
   display: grid;
-  grid-template: auto 1fr auto / 100%;
-  gap: 0.35rem;
-  padding: 0.85rem;
+  grid-template: 1fr auto / 100%;
   border: 1px solid color-mix(in srgb, var(--ink) 20%, transparent);
   border-radius: var(--radius);
-  text-align: start;
 }
 
+.face { display: grid; grid-template: auto 1fr auto / 100%; gap: 0.35rem; padding: 0.85rem 0.85rem 0.2rem; text-align: start }
+.deeds { display: flex; flex-wrap: wrap; padding: 0 0.3rem 0.3rem }
+.deeds button { gap: 0.25rem; padding-inline: 0.5rem; color: var(--faded-ink) }
+
 .plate:hover { background: color-mix(in srgb, var(--gold) 14%, transparent) }
-.plate[aria-current="true"] { border-color: var(--front) }
-.name { font: italic 1rem var(--font-heading) }
+.plate.current { border-color: var(--front) }
+.name { font: italic 1rem var(--font-heading); white-space: pre-wrap; overflow-wrap: anywhere }
 small { display: flex; align-items: center; gap: 0.5rem; color: var(--faded-ink) }
 svg { width: 100%; height: 5.5rem; overflow: visible }
 path { fill: none; stroke: currentColor; stroke-width: 0.8; vector-effect: non-scaling-stroke }

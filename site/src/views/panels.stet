@@ -1,12 +1,17 @@
 // The two dialogs. The game is paused while either is open.
+import icons { Icon }
 import widgets/dialog { Dialog }
 import widgets/shortcuts
 import ../commands
-import ../drawing/pen { path_of_beams, pixels }
-import ../game
+import ../drawing/camera { Shot }
+import ../drawing/pen { path_of_beams }
+import ../game { Choice }
 import ../progress
-import ../rules/level { Level }
+import ../rules/figure { Figure, name_of_copy }
+import ../rules/layout { Layout }
 import ../rules/levels
+import ../rules/record { Record }
+import ../shelf
 import ./heading { Sparks }
 import ./words { caption, time_text }
 
@@ -15,35 +20,84 @@ pub view LevelPicker() {
     <h2>"Figures"</h2>
     <div class="plates">
       for index, course in levels.all key index {
-        <button
-          class="plain plate"
-          aria-current={index == game.level_index}
-          autofocus={index == game.level_index}
-          on.click={game.start(index)}
-        >
-          <Thumbnail course={course}/>
-          <span class="name">{caption(index)}</span>
-          <small>
-            if progress.best_at(course) is some(best) {
-              <Sparks found={best.sparks} total={course.sparks.size}/>
-              "Best {time_text(best.ticks)}"
-            } else {
-              "Not finished"
-            }
-          </small>
-        </button>
+        <Plate
+          choice={:given(index)}
+          name={course.name}
+          built={Layout.of(course)}
+          best={progress.best_at(course)}
+        />
+      }
+    </div>
+    <h2>"My figures"</h2>
+    if shelf.ids.is_empty() { <p class="muted">"Figures that you copy are kept here."</p> }
+    <div class="plates mine">
+      for id in shelf.ids key id {
+        mine = shelf.get(id) else continue
+        <Plate choice={:own(id)} name={mine.name} built={mine.layout} best={mine.record}/>
       }
     </div>
     <footer><button on.click={game.close_panel()}>"Close"</button></footer>
   </Dialog>
 }
 
-view Thumbnail(course: Level) {
-  live bounds = course.bounds()
-  live size = "{pixels(@bounds.right - @bounds.left)} {pixels(@bounds.top - @bounds.bottom)}"
+view Plate(choice: Choice, name: Str, built: Layout, best: Record?) {
+  <div class="plate" class.current={choice == game.chosen} on.click={game.start(choice)}>
+    <button
+      class="plain face"
+      aria-current={choice == game.chosen}
+      autofocus={choice == game.chosen}
+    >
+      <Thumbnail built={built}/>
+      <span class="name">{caption(choice, name)}</span>
+      <small>
+        if best is some(record) {
+          <Sparks found={record.sparks} total={built.sparks.size}/>
+          "Best {time_text(record.ticks)}"
+        } else {
+          "Not finished"
+        }
+      </small>
+    </button>
+    <div class="deeds" on.click={event.stop_propagation()}>
+      <button class="ghost small" aria-label="Copy {name}" on.click={add_copy(name, built)}>
+        <Icon name={icons.copy_icon}/>"Copy"
+      </button>
+      if choice is :own(id) {
+        <button class="ghost small" aria-label="Delete {name}" on.click={ask_to_delete(id, name)}>
+          <Icon name={icons.trash}/>"Delete"
+        </button>
+      }
+    </div>
+  </div>
+}
 
-  <svg viewBox="{pixels(@bounds.left)} {pixels(-@bounds.top)} {@size}" aria-hidden="true">
-    <path d={path_of_beams(course.beams())}/>
+fn add_copy(name: Str, built: Layout) {
+  _ = shelf.add(Figure(name_of_copy(name), built) catch _ { panic("a figure is beyond a limit") })
+}
+
+action ask_to_delete(id: Text, name: Text) {
+  skip if running
+
+  is_sure = await dialog.confirm(
+    "Delete “{name}”?",
+    detail: "Its run and its record go with it.",
+    accept: "Delete",
+    is_destructive: true,
+  )
+
+  if not is_sure { return }
+  shelf.remove(id)
+  if game.chosen == :own(id) {
+    game.start_afresh()
+    game.open(:levels)
+  }
+}
+
+view Thumbnail(built: Layout) {
+  live shot = Shot.around(built.blocks.flat_map(it => it.outer_corners()))
+
+  <svg viewBox={@shot.view_box()} aria-hidden="true">
+    <path d={path_of_beams(built.beams())}/>
   </svg>
 }
 

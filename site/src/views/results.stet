@@ -6,6 +6,11 @@ import ./words { time_text }
 
 pub view Results() {
   live route = game.played.route
+  live record = if game.chosen is :given(_) {
+    progress.best_at(game.played.level)
+  } else {
+    game.own_figure?.record
+  }
 
   <section class="results" aria-label="Results">
     <div role="status">
@@ -20,7 +25,7 @@ pub view Results() {
     </div>
     <dl>
       <div><dt>"Time"</dt><dd>{time_text(game.played.ticks)}</dd></div>
-      if progress.best_at(game.played.level) is some(best) {
+      if @record is some(best) {
         <div><dt>"Best"</dt><dd>{time_text(best.ticks)}</dd></div>
       }
       <div>
@@ -51,12 +56,12 @@ view Onward() {
       </button>
     } else {
       <button disabled={@is_early} on.click={game.restart()}>"Run it again"</button>
-      if game.level_index + 1 < levels.all.size {
+      if game.chosen is :given(index) and index + 1 < levels.all.size {
         <button
           id="onward"
           class="primary"
           disabled={@is_early}
-          on.click={game.start(game.level_index + 1)}
+          on.click={game.start(:given(index + 1))}
         >
           "Next figure"
         </button>
