@@ -8,7 +8,7 @@ test "Show me plays each level to its exit, and sets no record" {
   tab.set_frame_rate(10)
   for number in 1..=levels.all.size {
     tab.press("l")
-    tab.click(css(".plate:nth-child({number})"))
+    tab.click(css(".plate:nth-child({number}) .name"))
     tab.click("Show me")
     wait(13s)
     expect tab.is_visible("Your turn") and tab.is_visible("3 of 3")
@@ -47,7 +47,7 @@ test "the last level can be played from the keyboard, and leads to the records" 
   set_time_limit(120s)
   tab = open_game()
   tab.press("l")
-  tab.click(css(".plate:last-child"))
+  tab.click(css(".plate:last-child .name"))
   for cue in levels.all[7].solution {
     match cue {
       :right_to(x) => hold_until(tab, "right", at => at.0 >= F64(x))

@@ -41,11 +41,12 @@ pub view LevelPicker() {
 }
 
 view Plate(choice: Choice, name: Str, built: Layout, best: Record?) {
-  <div class="plate" class.current={choice == game.chosen} on.click={game.start(choice)}>
+  <div class="plate" class.current={choice == game.chosen}>
     <button
       class="plain face"
       aria-current={choice == game.chosen}
       autofocus={choice == game.chosen}
+      on.click={game.start(choice)}
     >
       <Thumbnail built={built}/>
       <span class="name">{caption(choice, name)}</span>
@@ -58,7 +59,7 @@ view Plate(choice: Choice, name: Str, built: Layout, best: Record?) {
         }
       </small>
     </button>
-    <div class="deeds" on.click={event.stop_propagation()}>
+    <div class="deeds">
       <button class="ghost small" aria-label="Copy {name}" on.click={add_copy(name, built)}>
         <Icon name={icons.copy_icon}/>"Copy"
       </button>

@@ -70,7 +70,7 @@ test "in each figure, a flip moves nothing: on a rail, in the air, on a post or 
   course = levels.all[index]
   tab = open_game()
   tab.press("l")
-  tab.click(css(".plate:nth-child({index + 1})"))
+  tab.click(css(".plate:nth-child({index + 1}) .name"))
 
   hold(tab, "right", 200ms)
   expect offset(tab, course).0 > 50.0 and offset(tab, course).1 == 0.0
@@ -110,7 +110,7 @@ test "on a phone that's held sideways, the heading doesn't hide a runner above t
   tab.resize(each(640, 844), 360)
   tab.set_frame_rate(10)
   tab.press("l")
-  tab.click(css(".plate:nth-child(4)"))
+  tab.click(css(".plate:nth-child(4) .name"))
   tab.press("h")
   wait(5s)
   expect runner_at(tab).1 > 600.0
