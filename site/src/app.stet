@@ -5,6 +5,7 @@ import ./commands
 import ./controls
 import ./drawing/camera { Frame }
 import ./game
+import ./views/bench { Workshop }
 import ./views/heading { Heading, KeyLegend }
 import ./views/pads { Pads }
 import ./views/panels { Help, LevelPicker }
@@ -23,6 +24,7 @@ task follow_window_size {
 }
 
 fn press_key(key: KeyEvent) {
+  if game.is_building { return }
   control = controls.control_for(key) else return commands.press(key)
   key.prevent_default()
   if key.repeat and control is :jump | :flip { return }
@@ -30,17 +32,21 @@ fn press_key(key: KeyEvent) {
 }
 
 view Page() {
+  live is_dark = game.played.is_finished and not game.is_building
+
   <main
     id="game"
     class="game"
-    class.light={not game.played.is_finished}
-    class.dark={game.played.is_finished}
+    class.light={not @is_dark}
+    class.dark={@is_dark}
     tabindex="-1"
     autofocus
     on.keydown={press_key(event)}
     on.keyup={controls.release(event.code)}
   >
-    if game.played.is_finished {
+    if game.is_building {
+      <Workshop/>
+    } else if game.played.is_finished {
       <Unveiling played={game.played} frame={@frame}/>
       <Results/>
     } else {
@@ -48,7 +54,7 @@ view Page() {
       <KeyLegend/>
       <Pads/>
     }
-    <Heading/>
+    if not game.is_building { <Heading/> }
     if game.panel == :levels { <LevelPicker/> }
     if game.panel == :help { <Help/> }
     <ConfirmDialog/>

@@ -9,6 +9,7 @@ import ./rules/pilot { Cue }
 import ./rules/run { Input, Recorder }
 import ./shelf
 import ./sound
+import ./workshop
 
 const tick_ms = 1000.0 / F64(ticks_per_second)
 
@@ -29,6 +30,7 @@ type Guide = cues(List<Cue>) | inputs(Deque<Input>)
 pub var chosen = Choice.given(progress.first_unfinished())
 pub var played = Attempt(levels.all[progress.first_unfinished()])
 pub var panel: Panel? = none
+pub var is_building = false
 var recorder = Recorder()
 var guide: Guide? = none
 
@@ -36,15 +38,24 @@ pub live is_showing = @guide is not none
 pub live own_figure: Figure? = if @chosen is :own(id) { shelf.get(id) } else { none }
 pub live lacks_run = @chosen is :own(_) and @own_figure?.run is none
 
+// A figure with a flaw opens in the workshop instead.
 pub fn start(choice: Choice) {
   @played = Attempt(match choice {
     :given(index) => levels.all[index]
-    :own(id) => shelf.get(id)?.playable() else return start_afresh()
+    :own(id) => shelf.get(id)?.playable() else return workshop.open(id)
   })
 
   @chosen = choice
   @recorder = Recorder()
   @guide = none
+  @is_building = false
+  close_panel()
+}
+
+pub fn leave_for_workshop(id: Str) {
+  controls.release_all()
+  @chosen = :own(id)
+  @is_building = true
   close_panel()
 }
 
@@ -73,7 +84,9 @@ pub fn close_panel() {
 }
 
 // A button that kept the focus would take the space bar from the runner.
-pub fn take_focus() { Window.focus("game") }
+pub fn take_focus() {
+  Window.focus(if @is_building { "draft" } else { "game" })
+}
 
 pub fn press(source: Str, control: Control) {
   if @played.is_finished { return }
@@ -93,7 +106,7 @@ task sound_flips {
 }
 
 task keep_time {
-  run while not @played.is_finished and @panel is none
+  run while not @played.is_finished and not @is_building and @panel is none
 
   var last_frame = await Window.next_frame(), owed_ms = 0.0
   loop {

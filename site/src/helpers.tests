@@ -47,3 +47,31 @@ pub fn finish_first_level(tab: BrowserTab) {
 
   tab.key_up("right")
 }
+
+// Types a field's value, and enters it.
+pub fn enter(tab: BrowserTab, label: Str, value: Str) {
+  tab.type(label, value)
+  tab.press("enter")
+}
+
+// One block that's 3 wide, with the start at its left and the door at its right.
+pub fn build_plank(tab: BrowserTab) {
+  tab.click("All figures")
+  tab.click("New figure")
+  enter(tab, "Name", "Plank")
+  tab.click("Add block")
+  enter(tab, "Wide", "3")
+  tab.click("Place start")
+  tab.click("Place door")
+}
+
+// Plays the figure that's in the workshop by holding right, and waits for the results' buttons.
+pub fn run_right(tab: BrowserTab) {
+  tab.set_frame_rate(10)
+  tab.click("Play")
+  hold(tab, "right", 2200ms)
+  wait(1600ms)
+}
+
+// The workshop's list of parts.
+pub fn parts_listed(tab: BrowserTab) -> List<Text> { tab.texts(css(".choice option"))[1..] }

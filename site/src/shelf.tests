@@ -8,6 +8,7 @@ const mine = css(".mine .name")
 fn copy_first(tab: BrowserTab) {
   tab.press("l")
   tab.click("Copy The Underpass")
+  tab.click("All figures")
 }
 
 fn standings(tab: BrowserTab) -> List<Text> { tab.texts(css(".plate small")) }
@@ -45,7 +46,7 @@ test "two figures of one name have their own records" {
   tab = open_game()
   copy_first(tab)
   tab.click("Copy The Underpass")
-  tab.click(css(".mine .plate:last-child .name"))
+  tab.click("Play")
   finish_first_level(tab)
   tab.press("l")
   expect standings(tab) == List<Text>.filled(9, "Not finished") + ["Best 3.6 s"]

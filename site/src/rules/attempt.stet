@@ -8,7 +8,7 @@ import ./trail { Trail, lands_at_another_depth }
 
 pub const ticks_per_second = 120
 
-const first_step = 720
+pub const first_step = 720
 const touching_distance = 30 * units_per_pixel
 const waist_height = 18 * units_per_pixel
 const door_height = 58 * units_per_pixel

@@ -7,11 +7,12 @@ import ../drawing/camera { Shot }
 import ../drawing/pen { path_of_beams }
 import ../game { Choice }
 import ../progress
-import ../rules/figure { Figure, name_of_copy }
+import ../rules/flaws { flaws_of }
 import ../rules/layout { Layout }
 import ../rules/levels
 import ../rules/record { Record }
 import ../shelf
+import ../workshop
 import ./heading { Sparks }
 import ./words { caption, time_text }
 
@@ -28,8 +29,15 @@ pub view LevelPicker() {
         />
       }
     </div>
-    <h2>"My figures"</h2>
-    if shelf.ids.is_empty() { <p class="muted">"Figures that you copy are kept here."</p> }
+    <div class="row">
+      <h2>"My figures"</h2>
+      <button class="primary end" on.click={workshop.open_new()}>
+        <Icon name={icons.plus}/>"New figure"
+      </button>
+    </div>
+    if shelf.ids.is_empty() {
+      <p class="muted">"Build your own, or copy one and change it."</p>
+    }
     <div class="plates mine">
       for id in shelf.ids key id {
         mine = shelf.get(id) else continue
@@ -54,26 +62,31 @@ view Plate(choice: Choice, name: Str, built: Layout, best: Record?) {
         if best is some(record) {
           <Sparks found={record.sparks} total={built.sparks.size}/>
           "Best {time_text(record.ticks)}"
+        } else if choice is :own(_) and not flaws_of(built).is_empty() {
+          "Has a flaw to mend"
         } else {
           "Not finished"
         }
       </small>
     </button>
     <div class="deeds">
-      <button class="ghost small" aria-label="Copy {name}" on.click={add_copy(name, built)}>
+      <button
+        class="ghost small"
+        aria-label="Copy {name}"
+        on.click={workshop.open_copy(name, built)}
+      >
         <Icon name={icons.copy_icon}/>"Copy"
       </button>
       if choice is :own(id) {
+        <button class="ghost small" aria-label="Edit {name}" on.click={workshop.open(id)}>
+          <Icon name={icons.pencil}/>"Edit"
+        </button>
         <button class="ghost small" aria-label="Delete {name}" on.click={ask_to_delete(id, name)}>
           <Icon name={icons.trash}/>"Delete"
         </button>
       }
     </div>
   </div>
-}
-
-fn add_copy(name: Str, built: Layout) {
-  _ = shelf.add(Figure(name_of_copy(name), built) catch _ { panic("a figure is beyond a limit") })
 }
 
 action ask_to_delete(id: Text, name: Text) {

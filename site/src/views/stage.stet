@@ -5,7 +5,9 @@ import ../drawing/pen { path_of_beams, path_through, spot_of, translate }
 import ../drawing/pose { Pose }
 import ../drawing/sheets { Sheet, Tone, stack }
 import ../rules/attempt { Attempt }
+import ../rules/block { Block }
 import ../rules/level { Level }
+import ../rules/runner { Runner }
 import ../rules/space { Beam, Point, Reading }
 import ../rules/trail { Trail }
 
@@ -27,20 +29,25 @@ pub view Stage(played: Attempt, frame: Frame) {
     for sheet in @layers key (sheet.nearest, sheet.farthest) {
       <Wires sheet={sheet} scaffold={@beams} tone={sheet.tone(@feet.depth)}/>
     }
-    <Shading course={@course} reading={played.reading}/>
+    <Shading blocks={@course.blocks} reading={played.reading}/>
     <Exit at={@course.exit}/>
-    for spark in @course.sparks key (spark.x, spark.y) {
+    for i, spark in @course.sparks key (i, spark.x, spark.y) {
       <Spark at={spark} is_found={not played.sparks_left.has(spark)}/>
     }
     <Figure played={played}/>
   </svg>
 }
 
-view Paper(course: Level) {
+// These reach past the farthest block that the limits allow.
+pub view Dots() {
   <pattern id="dots" width="32" height="32" patternUnits="userSpaceOnUse">
     <circle class="dot" cx="16" cy="16" r="1"/>
   </pattern>
-  <rect fill="url(#dots)" x="-3200" y="-3200" width="12800" height="6400"/>
+  <rect fill="url(#dots)" x="-32000" y="-32000" width="64000" height="64000"/>
+}
+
+view Paper(course: Level) {
+  <Dots/>
   for i, note in course.notes key i {
     <text class="note" x={note.x} y={-note.y}>{note.text}</text>
   }
@@ -54,14 +61,14 @@ view Footprints(route: Trail) {
 }
 
 // This goes over the wires, so that it tints their gaps too.
-view Shading(course: Level, reading: Reading) {
-  for i, face in course.blocks.flat_map(cubes => visible_faces(cubes, reading)) key i {
+pub view Shading(blocks: [Block], reading: Reading) {
+  for i, face in blocks.flat_map(cubes => visible_faces(cubes, reading)) key i {
     <path class="face face-{face.facing.name}" d={path_through(face.corners.map(spot_of))}/>
   }
 }
 
 // The gap is a wide stroke in the color of the paper, which breaks the lines that pass behind.
-view Wires(sheet: Sheet, scaffold: [Beam], tone: Tone) {
+pub view Wires(sheet: Sheet, scaffold: [Beam], tone: Tone) {
   live gaps = sheet.gap_path(scaffold)
 
   <g class="wires {tone.name}">
@@ -72,7 +79,7 @@ view Wires(sheet: Sheet, scaffold: [Beam], tone: Tone) {
   </g>
 }
 
-view Exit(at: Point) {
+pub view Exit(at: Point) {
   <g class="exit" transform={translate(at)}>
     <circle class="beacon" cy="-28" r="56"/>
     <path class="door" d="M-20 0V-38a20 20 0 0 1 40 0V0Z"/>
@@ -80,32 +87,36 @@ view Exit(at: Point) {
   </g>
 }
 
-view Spark(at: Point, is_found: Bool) {
+pub view Spark(at: Point, is_found: Bool) {
   <g class="spark" class.found={is_found} transform={translate(at)}>
     <path d="M0 -14Q2 -2 14 0Q2 2 0 14Q-2 2 -14 0Q-2 -2 0 -14Z"/>
   </g>
 }
 
 view Figure(played: Attempt) {
-  live joints = Pose.of(played.runner)
-
   <g class="runner" transform={translate(played.runner.point())}>
     // A new key starts the ripple's animation again.
     if played.flips + played.falls > 0 {
       <circle key={played.flips + played.falls} class="ripple" r="150"/>
     }
-    <circle class="aura" cy="-24" r="30"/>
-    <g transform="scale({played.runner.facing} 1)">
-      <path class="outline" d={@joints.body_path()}/>
-      <circle class="head" cx={@joints.head().x} cy={@joints.head().y} r="6.5"/>
-      <path class="body" d={@joints.body_path()}/>
-      <path class="scarf" d={@joints.scarf_path(played.ticks)}/>
-    </g>
+    <Body figure={played.runner} ticks={played.ticks}/>
     if played.runner.is_blocked() {
       <g class="prompt">
         <path d="M-22 -82h44a6 6 0 0 1 6 6v12a6 6 0 0 1 -6 6h-16l-6 7l-6 -7h-16a6 6 0 0 1 -6 -6v-12a6 6 0 0 1 6 -6Z"/>
         <text y="-65">"Flip!"</text>
       </g>
     }
+  </g>
+}
+
+pub view Body(figure: Runner, ticks: Int) {
+  live joints = Pose.of(figure)
+
+  <circle class="aura" cy="-24" r="30"/>
+  <g transform="scale({figure.facing} 1)">
+    <path class="outline" d={@joints.body_path()}/>
+    <circle class="head" cx={@joints.head().x} cy={@joints.head().y} r="6.5"/>
+    <path class="body" d={@joints.body_path()}/>
+    <path class="scarf" d={@joints.scarf_path(ticks)}/>
   </g>
 }

@@ -1,0 +1,28 @@
+// Where the parts of a layout are drawn.
+import ../rules/attempt { first_step }
+import ../rules/changes { Part, parts_of }
+import ../rules/footing { Footing }
+import ../rules/layout { Corner, Fixture, Layout }
+import ../rules/space { Beam, Point }
+
+pub fn start_footing(built: Layout, at: Corner) -> Footing {
+  Footing { beam: Beam { start: built.point_at(at), axis: :rail }, step: first_step }
+}
+
+// Where the runner's feet or the door's sill would be.
+pub fn foot_of(built: Layout, fixture: Fixture, at: Corner) -> Point {
+  if fixture == :start { start_footing(built, at).point() } else { built.point_at(at) }
+}
+
+// A block's outer corners, or the one point that anything else is at.
+pub fn points_of(built: Layout, part: Part) -> List<Point> {
+  match part {
+    :block(index) => built.blocks[index].outer_corners()
+    :fixture(fixture) => [foot_of(built, fixture, built.corner_of(fixture) else return [])]
+    :spark(index) => [built.sparks[index].point()]
+  }
+}
+
+pub fn all_points_of(built: Layout) -> List<Point> {
+  parts_of(built).flat_map(part => points_of(built, part))
+}

@@ -1,0 +1,174 @@
+// The figure that's being worked on, and how the player is looking at it.
+import widgets/toasts
+import ./drawing/lens
+import ./drawing/parts { all_points_of, points_of }
+import ./game
+import ./rules/bench { Bench }
+import ./rules/block { Block, side }
+import ./rules/changes { Change, Part, parts_of }
+import ./rules/figure { Figure, name_of_copy }
+import ./rules/flaws { flaws_of }
+import ./rules/layout { Corner, Fixture, Layout, Place, Refusal, farthest_pixel }
+import ./rules/measures { Measure, setting, value_of }
+import ./rules/space { Point, Reading }
+import ./shelf
+
+// The bench outlasts a trial run, and is cleared only for another figure.
+var id = ""
+pub var bench = Bench(fresh("Untitled", Layout {}))
+pub var shot = lens.fitted([])
+pub var reading = Reading.from_above
+pub var refusal = ""
+var picked: Part? = none
+
+pub live built = @bench.current.layout
+pub live flaws = flaws_of(@built)
+
+pub live selected: Part? = if @picked is some(part) and parts_of(@built).has(part) {
+  part
+} else {
+  none
+}
+
+fn fresh(name: Str, blueprint: Layout) -> Figure {
+  Figure(name, blueprint) catch _ { panic("a new figure is beyond a limit") }
+}
+
+pub fn open_new() { open(shelf.add(fresh("Untitled", Layout {}))) }
+
+pub fn open_copy(name: Str, original: Layout) {
+  open(shelf.add(fresh(name_of_copy(name), original)))
+}
+
+pub fn open(opened_id: Str) {
+  mine = shelf.get(opened_id) else return game.start_afresh()
+  if opened_id != @id {
+    @id = opened_id
+    @bench = Bench(mine)
+    @picked = none
+    show_all()
+  }
+
+  @reading = :from_above
+  @refusal = ""
+  game.leave_for_workshop(opened_id)
+}
+
+// A trial run, a link or another tab can change the figure too.
+task follow_shelf {
+  restart on shelf.get(@id)
+
+  if shelf.get(@id) is some(latest) {
+    @bench.follow(latest)
+  } else if game.is_building {
+    toasts.show("That figure has been deleted.")
+    game.start_afresh()
+  }
+}
+
+fn keep() {
+  @refusal = ""
+  if shelf.get(@id) != @bench.current { shelf.change(@id, it => it = copy @bench.current) }
+}
+
+// Returns false if the change is refused.
+fn revise(make_change: fn(edit Figure) fails Refusal) -> ignorable Bool {
+  var revised = @bench.current
+  make_change(edit revised) catch why {
+    refuse(why.reason)
+    return false
+  }
+
+  @bench.follow(revised)
+  keep()
+  true
+}
+
+pub fn refuse(why: Str) { @refusal = why }
+
+pub fn rename(name: Str) { revise(it => it.rename(name)) }
+
+fn change(wanted: Change) -> ignorable Bool { revise(it => it.change(wanted)) }
+
+pub fn undo() {
+  @bench.undo()
+  keep()
+}
+
+pub fn redo() {
+  @bench.redo()
+  keep()
+}
+
+pub fn flip() { @reading = @reading.other() }
+
+pub fn show_all() { @shot = lens.fitted(all_points_of(@built)) }
+
+pub fn show(points: [Point]) { @shot = lens.showing(@shot, points) }
+
+pub fn select(part: Part?) {
+  @picked = part
+  @refusal = ""
+  if part is some(it) { @shot = lens.keeping_in_sight(@shot, points_of(@built, it)) }
+}
+
+fn add(addition: Change, part: Part) {
+  if not change(addition) { return }
+  @picked = part
+  show(points_of(@built, part))
+}
+
+// The middle of what's in sight, on a grid that cubes fit, or as near as the limits allow.
+fn middle() -> Place {
+  most = farthest_pixel / 16
+  Place {
+    x: 16 * (@shot.center.x / 16.0).round().to_int_clamped(-most, most),
+    y: 16 * (-@shot.center.y / 16.0).round().to_int_clamped(-most, most),
+  }
+}
+
+// A new block goes on from the one that's selected, if there's room.
+pub fn add_block() {
+  cubes = if @selected is :block(index)
+      and @built.blocks[index].x + side * @built.blocks[index].wide <= farthest_pixel {
+    Block { x, y, layer, wide, .. } = @built.blocks[index]
+    Block { x: x + side * wide, y, layer }
+  } else {
+    Block { x: middle().x, y: middle().y, layer: 0 }
+  }
+
+  add(:add_block(cubes), :block(@built.blocks.size))
+}
+
+pub fn add_spark() { add(:add_spark(middle()), :spark(@built.sparks.size)) }
+
+// Selects the start or the door. If there's none, it's first put at the selected block's bottom
+// left or right, or else at the first block's or the last's.
+pub fn place(fixture: Fixture) {
+  if @built.corner_of(fixture) is not none { return select(:fixture(fixture)) }
+  index = if @selected is :block(it) {
+    it
+  } else if fixture == :start {
+    0
+  } else {
+    @built.blocks.size - 1
+  }
+
+  across = if fixture == :door and @built.blocks.get(index) is some(cubes) { cubes.wide } else { 0 }
+  add(:put(fixture, Corner { block: index, across }), :fixture(fixture))
+}
+
+pub fn remove() {
+  change(:remove(@selected else return))
+  @picked = none
+}
+
+pub fn set(measure: Measure, value: Int) {
+  part = @selected else return
+  if not change(setting(@built, part, measure, value) else return) { return }
+  if measure is :wide | :high | :deep { show(points_of(@built, part)) } else { select(part) }
+}
+
+pub fn step(measure: Measure, amount: Int) {
+  set(measure, (value_of(@built, @selected else return, measure) else return) + amount)
+}

@@ -1,0 +1,161 @@
+import test_tabs { BrowserTab, css, open_tab, wait }
+import ./helpers { build_plank, enter, hold, open_game, parts_listed, run_right, runner_at }
+
+with test_tabs
+
+const plank_parts: List<Text> = ["Block 1 at (0, 0)", "Start at (30, 0)", "Door at (480, 0)"]
+
+fn open_plank() -> BrowserTab {
+  tab = open_game()
+  build_plank(tab)
+  tab
+}
+
+fn flaws_named(tab: BrowserTab) -> List<Text> { tab.texts(css(".flaws li")) }
+
+fn refusal_shown(tab: BrowserTab) -> Text { tab.texts(css(".refusal")).join("") }
+
+fn put_at(tab: BrowserTab, x: Int, y: Int) {
+  enter(tab, "X", "{x}")
+  enter(tab, "Y", "{y}")
+}
+
+fn reopen(tab: BrowserTab, name: Str) {
+  tab.click("All figures")
+  tab.click("Edit {name}")
+}
+
+fn standing(tab: BrowserTab) -> Text {
+  tab.click("All figures")
+  text = tab.texts(css(".mine small")).join(", ")
+  tab.click("Close")
+  text
+}
+
+test "a new figure has no start and no door, and can't be played" {
+  tab = open_game()
+  tab.press("l")
+  tab.click("New figure")
+  expect flaws_named(tab) == ["There's no start.", "There's no door."]
+  expect tab.count(css(".lacking")) == 2 and tab.is_disabled("Play")
+  tab.click("Place door")
+  expect refusal_shown(tab) == "The door has to be at one of a block's corners."
+}
+
+test "Plank can be built and played, and then has a run" {
+  tab = open_plank()
+  expect parts_listed(tab) == plank_parts and tab.is_visible("No flaws.")
+  expect tab.is_disabled("Show me") and tab.has_text(css(".verdict"), "need a run")
+  run_right(tab)
+  expect tab.texts(css(".results h2")) == ["20 m on paper. 20 m in space."]
+  expect tab.is_visible("0 leaps through depth")
+  reopen(tab, "Plank")
+  expect tab.is_enabled("Show me") and not tab.has_text(css(".verdict"), "need a run")
+}
+
+test "a cube that touches Plank is a flaw, which is marked and kept but can't be played" {
+  tab = open_plank()
+  tab.click("Add block")
+  put_at(tab, 80, 0)
+  for layer in [2, 1, 0, -2, -1] {
+    enter(tab, "Layer", "{layer}")
+    expect flaws_named(tab).size == if layer.abs() <= 1 { 1 } else { 0 }
+    expect tab.count(css(".flaw")) == flaws_named(tab).size
+  }
+
+  expect (tab.attribute(css(".flaw"), "d") else "").contains("M160 -48h")
+  tab.reload()
+  expect standing(tab) == "Has a flaw to mend"
+  tab.press("l")
+  tab.click(css(".mine .name"))
+  expect tab.is_disabled("Play") and flaws_named(tab)[0].starts_with("Two beams touch")
+  tab.type("Selected", "Block 2 at (80, 0)")
+  tab.click("Decrease Layer")
+  tab.click("Play")
+  hold(tab, "right", 1s)
+  expect runner_at(tab) == (68.0, 0.0)
+}
+
+test "a spark at the doorway is a flaw, and so is a door that has gone until Undo" {
+  tab = open_plank()
+  tab.click("Add spark")
+  for (x, y, is_flaw) in [(420, 24, true), (419, 24, false), (480, 106, true), (480, 107, false)] {
+    put_at(tab, x, y)
+    expect flaws_named(tab).join("")
+      == if is_flaw { "Spark 1 can be found from the doorway." } else { "" }
+    expect tab.is_visible(css(".doorway")) == is_flaw
+  }
+
+  tab.type("Selected", "Block 1 at (0, 0)")
+  tab.click("Decrease Wide")
+  expect flaws_named(tab) == ["There's no door."] and tab.count(css(".exit")) == 0
+  tab.click("Undo")
+  expect flaws_named(tab) == [] and tab.attribute(css(".exit"), "transform") == "translate(480 0)"
+}
+
+test "a flip and a new name keep the run and the record, and a move takes them until Undo" {
+  tab = open_plank()
+  run_right(tab)
+  reopen(tab, "Plank")
+  sheets = tab.count(css(".wires.in_front"))
+  tab.click("Flip")
+  expect (sheets, tab.count(css(".wires.in_front"))) == (0, 1)
+  enter(tab, "Name", "<b>far</b> Ж & 100% #1")
+  expect tab.is_enabled("Show me") and standing(tab) == "Best 1.5 s"
+
+  tab.type("Selected", "Block 1 at (0, 0)")
+  tab.click("Increase X")
+  expect parts_listed(tab)[2] == "Door at (481, 0)"
+  expect tab.is_disabled("Show me") and standing(tab) == "Not finished"
+  tab.click("Undo")
+  tab.reload()
+  reopen(tab, "<b>far</b> Ж & 100% #1")
+  expect parts_listed(tab) == plank_parts
+  expect tab.is_enabled("Show me") and standing(tab) == "Best 1.5 s"
+}
+
+test "Undo and Redo cover every change, across a trial run" {
+  tab = open_plank()
+  run_right(tab)
+  reopen(tab, "Plank")
+  for _ in 0..5 { tab.click("Undo") }
+  expect tab.is_disabled("Undo") and parts_listed(tab) == [] and tab.value("Name") == "Untitled"
+  for _ in 0..5 { tab.click("Redo") }
+  expect tab.is_disabled("Redo") and parts_listed(tab) == plank_parts
+  expect tab.is_enabled("Show me")
+}
+
+test "a figure of 60 cubes can be edited, played and revealed, and no limit can be passed" {
+  set_time_limit(120s)
+  tab = open_plank()
+  tab.type("Selected", "Block 1 at (0, 0)")
+  for (label, value) in [("Wide", "10"), ("High", "3"), ("Deep", "2")] { enter(tab, label, value) }
+  for (label, value, reason) in [
+    ("Layer", "21", "Layers go from -20 to 20."),
+    ("X", "5001", "Places go from -5,000 to 5,000 each way."),
+    ("Wide", "1000000000", "A figure has at most 60 cubes."),
+    ("Name", "x".repeat(41), "A name has 1 to 40 characters."),
+  ] {
+    before = tab.value(label)
+    enter(tab, label, value)
+    expect refusal_shown(tab) == reason and tab.value(label) == before
+  }
+
+  tab.click("Add block")
+  expect refusal_shown(tab) == "A figure has at most 60 cubes."
+  for _ in 0..4 { tab.click("Add spark") }
+  expect refusal_shown(tab) == "A figure has at most 3 sparks." and parts_listed(tab).size == 6
+  run_right(tab)
+  expect tab.is_visible(css(".solid")) and tab.is_visible("0 of 3")
+}
+
+test "the workshop says when a change couldn't be kept, and keeps it once it can" {
+  tab = open_plank()
+  expect tab.has_text(css(".tally"), "Kept in this browser.")
+  tab.set_storage_full(true)
+  tab.click("Add spark")
+  expect tab.has_text(css(".tally"), "couldn't be kept")
+  tab.set_storage_full(false)
+  tab.click("Add spark")
+  expect tab.has_text(css(".tally"), "Kept in this browser.")
+}
