@@ -1,5 +1,7 @@
 // The figure that's being worked on, and how the player is looking at it.
 import widgets/toasts
+import extra/gestures { Motion }
+import ./drawing/camera { Frame }
 import ./drawing/lens
 import ./drawing/parts { all_points_of, points_of }
 import ./game
@@ -102,7 +104,15 @@ pub fn redo() {
 
 pub fn flip() { @reading = @reading.other() }
 
-pub fn show_all() { @shot = lens.fitted(all_points_of(@built)) }
+fn show_all() { @shot = lens.fitted(all_points_of(@built)) }
+
+pub fn look(motion: Motion, drawing: Frame) { @shot = lens.following(@shot, drawing, motion) }
+
+// A scale of 0 shows the whole figure.
+pub fn zoom(scale: F64) {
+  if scale == 0.0 { return show_all() }
+  look(Motion { x: 0.5, y: 0.5, scale }, Frame { width: 1.0, height: 1.0 })
+}
 
 pub fn show(points: [Point]) { @shot = lens.showing(@shot, points) }
 

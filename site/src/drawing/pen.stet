@@ -17,6 +17,8 @@ pub fn Spot.toward(self, other: Spot, share: F64) -> Spot {
   @moved((other.x - @x) * share, (other.y - @y) * share)
 }
 
+pub fn Spot.distance(self, other: Spot) -> F64 { (other.x - @x).hypot(other.y - @y) }
+
 pub fn Spot.pair(self) -> Text { "{@x.round_to(2)} {@y.round_to(2)}" }
 
 pub fn path_through(spots: [Spot]) -> Text {

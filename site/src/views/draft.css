@@ -1,4 +1,4 @@
-.draft { position: absolute; inset: 0; width: 100%; height: 100%; stroke-linecap: round; stroke-linejoin: round }
+.draft { position: absolute; inset: 0; width: 100%; height: 100%; stroke-linecap: round; stroke-linejoin: round; touch-action: none; cursor: grab }
 .draft:focus { outline: none }
 .draft:focus-visible { outline: 2px solid color-mix(in srgb, var(--gold) 60%, transparent); outline-offset: -2px }
 

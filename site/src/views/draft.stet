@@ -1,4 +1,8 @@
 // The workshop's drawing: the figure as the game would show it, with its flaws marked.
+import extra/gestures { Pointers }
+import extra/zoomable/buttons { Buttons }
+import ../drawing/camera { Frame }
+import ../drawing/lens
 import ../drawing/parts { points_of, start_footing }
 import ../drawing/pen { path_of_beams, spot_of, translate }
 import ../drawing/sheets { stack }
@@ -11,6 +15,12 @@ import ../workshop
 import ./stage { Body, Dots, Exit, Shading, Spark, Wires }
 
 pub view Draft() {
+  var pointers = Pointers()
+
+  fn move(pointer: PointerEvent) {
+    workshop.look(@pointers.move(pointer) else return, size_of(pointer))
+  }
+
   <svg
     id="draft"
     class="draft"
@@ -19,12 +29,26 @@ pub view Draft() {
     aria-label="The drawing"
     tabindex="0"
     autofocus
+    on.pointerdown={@pointers.press(event)}
+    on.pointermove={move(event)}
+    on.pointerup={@pointers.lift(event)}
+    on.pointercancel={@pointers.cancel(event)}
+    on.wheel.prevent={workshop.look(gestures.wheel(event, always_zooms: true), size_of(event))}
   >
     <Dots/>
     if workshop.selected is some(part) { <Halo built={workshop.built} part={part}/> }
     <Scene built={workshop.built}/>
     for i, flaw in workshop.flaws key i { <Mark built={workshop.built} flaw={flaw}/> }
   </svg>
+  <Buttons
+    can_zoom_in={workshop.shot.frame.width > lens.least_width}
+    can_zoom_out={workshop.shot.frame.width < lens.most_width}
+    on.zoom={workshop.zoom(value)}
+  />
+}
+
+fn size_of(pointer: PointerEvent) -> Frame {
+  Frame { width: pointer.width, height: pointer.height }
 }
 
 // The colors are those that the runner would see from the start.
