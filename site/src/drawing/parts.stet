@@ -4,6 +4,7 @@ import ../rules/changes { Part, parts_of }
 import ../rules/footing { Footing }
 import ../rules/layout { Corner, Fixture, Layout }
 import ../rules/space { Beam, Point }
+import ./pen { Spot, spot_of }
 
 pub fn start_footing(built: Layout, at: Corner) -> Footing {
   Footing { beam: Beam { start: built.point_at(at), axis: :rail }, step: first_step }
@@ -25,4 +26,9 @@ pub fn points_of(built: Layout, part: Part) -> List<Point> {
 
 pub fn all_points_of(built: Layout) -> List<Point> {
   parts_of(built).flat_map(part => points_of(built, part))
+}
+
+// The middle of the runner, the door or a spark, as it's drawn.
+pub fn middle_of(built: Layout, part: Part) -> Spot {
+  spot_of(points_of(built, part)[0]).moved(0.0, if part is :fixture(_) { -26.0 } else { 0.0 })
 }
