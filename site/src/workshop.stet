@@ -1,10 +1,11 @@
 // The figure that's being worked on, and how the player is looking at it.
-import widgets/toasts
 import extra/gestures { Motion }
+import widgets/toasts
 import ./drawing/camera { Frame }
 import ./drawing/lens
 import ./drawing/parts { all_points_of, points_of }
 import ./game
+import ./pointing
 import ./rules/bench { Bench }
 import ./rules/block { Block, side }
 import ./rules/changes { Change, Part, parts_of }
@@ -15,6 +16,9 @@ import ./rules/measures { Measure, setting, value_of }
 import ./rules/space { Point, Reading }
 import ./shelf
 
+// What an empty figure shows, which leaves its first block room to grow.
+const first_room = Block { x: 0, y: 0, layer: 0, wide: 3 }.outer_corners()
+
 // The bench outlasts a trial run, and is cleared only for another figure.
 var id = ""
 pub var bench = Bench(fresh("Untitled", Layout {}))
@@ -23,7 +27,7 @@ pub var reading = Reading.from_above
 pub var refusal = ""
 var picked: Part? = none
 
-pub live built = @bench.current.layout
+pub live built = pointing.preview else @bench.current.layout
 pub live flaws = flaws_of(@built)
 
 pub live selected: Part? = if @picked is some(part) and parts_of(@built).has(part) {
@@ -53,6 +57,7 @@ pub fn open(opened_id: Str) {
 
   @reading = :from_above
   @refusal = ""
+  pointing.let_go()
   game.leave_for_workshop(opened_id)
 }
 
@@ -90,7 +95,7 @@ pub fn refuse(why: Str) { @refusal = why }
 
 pub fn rename(name: Str) { revise(it => it.rename(name)) }
 
-fn change(wanted: Change) -> ignorable Bool { revise(it => it.change(wanted)) }
+pub fn change(wanted: Change) -> ignorable Bool { revise(it => it.change(wanted)) }
 
 pub fn undo() {
   @bench.undo()
@@ -104,7 +109,10 @@ pub fn redo() {
 
 pub fn flip() { @reading = @reading.other() }
 
-fn show_all() { @shot = lens.fitted(all_points_of(@built)) }
+fn show_all() {
+  points = all_points_of(@built)
+  @shot = lens.fitted(if points.is_empty() { first_room } else { points })
+}
 
 pub fn look(motion: Motion, drawing: Frame) { @shot = lens.following(@shot, drawing, motion) }
 
@@ -116,9 +124,14 @@ pub fn zoom(scale: F64) {
 
 pub fn show(points: [Point]) { @shot = lens.showing(@shot, points) }
 
-pub fn select(part: Part?) {
+pub fn pick(part: Part?) {
   @picked = part
   @refusal = ""
+}
+
+// Picks a part, and brings it into sight.
+pub fn select(part: Part?) {
+  pick(part)
   if part is some(it) { @shot = lens.keeping_in_sight(@shot, points_of(@built, it)) }
 }
 
@@ -137,17 +150,17 @@ fn middle() -> Place {
   }
 }
 
-// A new block goes on from the one that's selected, if there's room.
-pub fn add_block() {
-  cubes = if @selected is :block(index)
-      and @built.blocks[index].x + side * @built.blocks[index].wide <= farthest_pixel {
+pub fn add_block() { add(:add_block(new_block()), :block(@built.blocks.size)) }
+
+// The first block is at the origin. A later one goes on from the one that's selected, if it can.
+fn new_block() -> Block {
+  if @built.blocks.is_empty() { return Block { x: 0, y: 0, layer: 0 } }
+  if @selected is :block(index) {
     Block { x, y, layer, wide, .. } = @built.blocks[index]
-    Block { x: x + side * wide, y, layer }
-  } else {
-    Block { x: middle().x, y: middle().y, layer: 0 }
+    if x + side * wide <= farthest_pixel { return Block { x: x + side * wide, y, layer } }
   }
 
-  add(:add_block(cubes), :block(@built.blocks.size))
+  Block { x: middle().x, y: middle().y, layer: 0 }
 }
 
 pub fn add_spark() { add(:add_spark(middle()), :spark(@built.sparks.size)) }

@@ -6,5 +6,15 @@
 .halo { fill: none; stroke: var(--gold); stroke-opacity: 0.5; stroke-width: 18 }
 .ring { fill: var(--gold); fill-opacity: 0.18; stroke: var(--gold); stroke-width: 2.5; vector-effect: non-scaling-stroke }
 
+.places, .handle path { vector-effect: non-scaling-stroke }
+.places { stroke: var(--gold); stroke-opacity: 0.85; stroke-width: 11 }
+.handle { stroke: #8a5a00 }
+.handle.wide { cursor: ew-resize }
+.handle.high { cursor: ns-resize }
+.handle.deep { cursor: nesw-resize }
+.stalk { stroke-width: 1.5; stroke-dasharray: 1 4 }
+.rim { stroke-width: 17 }
+.knob { stroke: var(--gold); stroke-width: 14 }
+
 .flaw { stroke: var(--flaw); stroke-opacity: 0.5; stroke-width: 26; vector-effect: non-scaling-stroke }
 .doorway { fill: var(--flaw); fill-opacity: 0.07; stroke: var(--flaw); stroke-width: 1.5; stroke-dasharray: 5 6; vector-effect: non-scaling-stroke }

@@ -3,12 +3,14 @@ import extra/gestures { Pointers }
 import extra/zoomable/buttons { Buttons }
 import ../drawing/camera { Frame }
 import ../drawing/lens
-import ../drawing/parts { points_of, start_footing }
-import ../drawing/pen { path_of_beams, spot_of, translate }
+import ../drawing/parts { foot_of, middle_of, points_of, start_footing }
+import ../drawing/pen { Spot, path_of_beams, path_through, spot_of, translate }
 import ../drawing/sheets { stack }
+import ../game
+import ../pointing
 import ../rules/changes { Part }
 import ../rules/flaws { Flaw }
-import ../rules/layout { Layout }
+import ../rules/layout { Fixture, Layout }
 import ../rules/runner { Runner }
 import ../rules/space { Point }
 import ../workshop
@@ -17,8 +19,28 @@ import ./stage { Body, Dots, Exit, Shading, Spark, Wires }
 pub view Draft() {
   var pointers = Pointers()
 
+  // A second finger, or any button but the main one, only pans and zooms.
+  fn press(pointer: PointerEvent) {
+    // A finger leaves the focus in a field, whose entry would then go to the next part that's
+    // picked.
+    game.take_focus()
+    @pointers.press(pointer)
+    if @pointers.count() > 1 or pointer.button != 0 { return pointing.let_go() }
+    pointing.press(spot_at(pointer), slack_for(pointer))
+  }
+
   fn move(pointer: PointerEvent) {
-    workshop.look(@pointers.move(pointer) else return, size_of(pointer))
+    motion = @pointers.move(pointer) else return
+    if pointing.drag(spot_at(pointer), slack_for(pointer)) { return }
+    workshop.look(motion, size_of(pointer))
+  }
+
+  fn lift(pointer: PointerEvent) {
+    if @pointers.lift(pointer) and pointer.button == 0 {
+      pointing.tap(spot_at(pointer), slack_for(pointer))
+    } else {
+      pointing.drop()
+    }
   }
 
   <svg
@@ -29,16 +51,29 @@ pub view Draft() {
     aria-label="The drawing"
     tabindex="0"
     autofocus
-    on.pointerdown={@pointers.press(event)}
+    on.pointerdown={press(event)}
     on.pointermove={move(event)}
-    on.pointerup={@pointers.lift(event)}
-    on.pointercancel={@pointers.cancel(event)}
+    on.pointerup={lift(event)}
+    on.pointercancel={
+      @pointers.cancel(event)
+      pointing.let_go()
+    }
     on.wheel.prevent={workshop.look(gestures.wheel(event, always_zooms: true), size_of(event))}
   >
     <Dots/>
     if workshop.selected is some(part) { <Halo built={workshop.built} part={part}/> }
     <Scene built={workshop.built}/>
     for i, flaw in workshop.flaws key i { <Mark built={workshop.built} flaw={flaw}/> }
+    if workshop.selected is :fixture(fixture) {
+      <path class="places" d={places_path(workshop.built, fixture)}/>
+    }
+    for handle in pointing.handles key handle.measure {
+      <g class="handle {handle.measure.name}">
+        <path class="stalk" d={path_through([handle.root, handle.knob])}/>
+        <path class="rim" d="M{handle.knob.pair()}h0.01"/>
+        <path class="knob" d="M{handle.knob.pair()}h0.01"/>
+      </g>
+    }
   </svg>
   <Buttons
     can_zoom_in={workshop.shot.frame.width > lens.least_width}
@@ -51,12 +86,31 @@ fn size_of(pointer: PointerEvent) -> Frame {
   Frame { width: pointer.width, height: pointer.height }
 }
 
-// The colors are those that the runner would see from the start.
+fn spot_at(pointer: PointerEvent) -> Spot {
+  lens.spot_under(workshop.shot, size_of(pointer), pointer.x, pointer.y)
+}
+
+fn slack_for(pointer: PointerEvent) -> F64 {
+  lens.scale_of(workshop.shot, size_of(pointer)) * if pointer.touch { 20.0 } else { 12.0 }
+}
+
+fn places_path(built: Layout, fixture: Fixture) -> Text {
+  dots_at(built.corners_for(fixture).map(at => foot_of(built, fixture, at)))
+}
+
+// The colors are those that a runner would see from what's selected, or else from the start.
 view Scene(built: Layout) {
   live is_flipped = workshop.reading == :from_below
   live beams = built.beams().map(beam => if @is_flipped { beam.flipped() } else { beam })
   live layers = stack(@beams)
-  live depth = built.start.map(at => workshop.reading.convert(built.point_at(at)).depth) else 0
+  live viewpoint = if workshop.selected is some(part) and part is not :spark(_) {
+    part
+  } else {
+    Part.fixture(:start)
+  }
+
+  live depth =
+    points_of(built, @viewpoint).first().map(it => workshop.reading.convert(it).depth) else 0
 
   for sheet in @layers key (sheet.nearest, sheet.farthest) {
     <Wires sheet={sheet} scaffold={@beams} tone={sheet.tone(@depth)}/>
@@ -76,14 +130,8 @@ view Halo(built: Layout, part: Part) {
   if part is :block(index) {
     <path class="halo" d={path_of_beams(built.blocks[index].beams())}/>
   } else {
-    for point in points_of(built, part) key (point.x, point.y) {
-      <circle
-        class="ring"
-        transform={translate(point)}
-        cy={if part is :spark(_) { 0 } else { -26 }}
-        r="40"
-      />
-    }
+    middle = middle_of(built, part)
+    <circle class="ring" cx={middle.x} cy={middle.y} r="40"/>
   }
 }
 

@@ -1,5 +1,5 @@
 import test_tabs { BrowserTab, css, open_blank_tab }
-import ../helpers { build_plank, numbers_in, open_game, parts_listed, visit_muted }
+import ../helpers { build_plank, numbers_in, enter, open_game, parts_listed, visit_muted }
 
 with test_tabs
 
@@ -62,4 +62,116 @@ test "spreading two fingers zooms in, even over a block" {
   tab.finger_up(finger: 2)
   tab.finger_up()
   expect view_box(tab)[2].is_near(before[2] / 2.0, 1.0) and parts_listed(tab) == parts
+}
+
+fn click_at(tab: BrowserTab, place: (Int, Int)) {
+  point_to(tab, place)
+  tab.pointer_down()
+  tab.pointer_up()
+}
+
+fn selected_part(tab: BrowserTab) -> Text {
+  position = tab.value("Selected").to_int() else panic("not a position")
+  tab.texts(css(".choice option"))[position + 1]
+}
+
+fn knob_of(tab: BrowserTab, measure: Str) -> (F64, F64) {
+  path = tab.attribute(css(".{measure} .knob"), "d") else panic("no knob")
+  [x, y] = numbers_in(path.replace("M", "").replace("h0.01", "")) else panic("not a pair")
+  (x, y)
+}
+
+test "a block is dragged with its start and its door, as one change" {
+  set_time_limit(120s)
+  tab = open_plank()
+  before = parts_listed(tab)
+  point_to(tab, (240, 100))
+  tab.pointer_down()
+  point_to(tab, (200, 50))
+  point_to(tab, (270, 130))
+  tab.pointer_up()
+  expect parts_listed(tab) == ["Block 1 at (30, 30)", "Start at (60, 30)", "Door at (510, 30)"]
+  tab.click("Undo")
+  expect parts_listed(tab) == before
+}
+
+test "the door and the start go where they're dragged, or to a dot that's clicked" {
+  set_time_limit(120s)
+  tab = open_plank()
+  drag(tab, (480, 30), (330, 180))
+  expect selected_part(tab) == "Door at (320, 160)"
+  click_at(tab, (224, 208))
+  expect selected_part(tab) == "Door at (224, 208)"
+  click_at(tab, (30, 30))
+  click_at(tab, (254, 48))
+  expect selected_part(tab) == "Start at (254, 48)"
+}
+
+test "each click on things that overlap picks the next, and a drag moves the one that's picked" {
+  set_time_limit(120s)
+  tab = open_plank()
+  tab.click("Add block")
+  for (label, value) in [("X", "80"), ("Y", "0"), ("Layer", "-2")] { enter(tab, label, value) }
+  tab.click("Add spark")
+  for (label, value) in [("X", "110"), ("Y", "100")] { enter(tab, label, value) }
+  click_at(tab, (300, -100))
+  expect selected_part(tab) == "Nothing selected"
+  for part in ["Spark 1 at (110, 100)", "Block 2", "Block 1", "Spark 1", "Block 2", "Block 1"] {
+    click_at(tab, (110, 100))
+    expect selected_part(tab).starts_with(part)
+  }
+
+  drag(tab, (190, 90), (190, 20))
+  expect parts_listed(tab)[..2] == ["Block 1 at (0, -70)", "Block 2 at (80, 0)"]
+}
+
+test "a drag past a limit stops short of it, and says why" {
+  set_time_limit(120s)
+  tab = open_plank()
+  tab.click("Add spark")
+  enter(tab, "X", "4990")
+  enter(tab, "Y", "0")
+  point_to(tab, (4990, 0))
+  tab.pointer_down()
+  point_to(tab, (4990, 40))
+  point_to(tab, (5030, 40))
+  tab.pointer_up()
+  expect tab.has_text(css(".refusal"), "Places go from") and tab.value("Y") == "40"
+  expect 4990 <= (tab.value("X").to_int() else 0) <= 5000
+}
+
+test "Undo in the middle of a drag ends it" {
+  set_time_limit(120s)
+  tab = open_plank()
+  point_to(tab, (480, 30))
+  tab.pointer_down()
+  point_to(tab, (330, 180))
+  tab.press_in("Undo", "enter")
+  point_to(tab, (170, 180))
+  tab.pointer_up()
+  expect parts_listed(tab) == ["Block 1 at (0, 0)", "Start at (30, 0)"]
+}
+
+test "Plank can be built by touch alone, on a screen of 390 by 800" {
+  set_time_limit(120s)
+  tab = open_phone()
+  for label in ["All figures", "New figure", "Add block"] { tab.tap(label) }
+  (x, y) = knob_of(tab, "wide")
+  tab.finger_down(drawing, x, y)
+  tab.finger_move(drawing, x + 300.0, y)
+  tab.finger_up()
+  for label in ["Place start", "Place door"] { tab.tap(label) }
+  expect parts_listed(tab) == ["Block 1 at (0, 0)", "Start at (30, 0)", "Door at (480, 0)"]
+
+  tab.finger_down(drawing, 240.0, -100.0)
+  tab.finger_up()
+  tab.tap("Increase Deep")
+  expect tab.has_text(css(".tally"), "6 of 60 cubes")
+  for target in ["Name", "Undo", "Play", "Help", "Add spark", "Remove", "Increase Deep"] {
+    box = tab.bounding_box(target)
+    expect 0.0 <= box.x and box.x + box.width <= 390.0 and box.y + box.height <= 800.0
+  }
+
+  tab.tap("Play")
+  expect tab.is_visible("Jump")
 }

@@ -1,0 +1,97 @@
+// What a mouse or a finger does to the parts on the workshop's drawing.
+import ./drawing/parts { foot_of }
+import ./drawing/pen { Spot, spot_of }
+import ./drawing/picking { Handle, corners_nearest, covers, dragged, handles_of, parts_under }
+import ./rules/changes { Change, Part, changed }
+import ./rules/layout { Layout }
+import ./workshop
+
+// A drag is shown as it goes, and made as one change when it ends. `base` is the layout that it
+// began in, and `latest` is the last change on the way that the limits allowed.
+data Grip { base: Layout, part: Part, handle: Handle?, from: Spot, latest: (Change, Layout)? = none }
+
+var grip: Grip? = none
+
+// What was under the last tap, so that another on the same things can go to the next of them.
+var last_tapped: List<Part> = []
+
+// A drag is void if a key or another tab has changed the figure under it.
+live held: Grip? = if @grip?.base == workshop.bench.current.layout { @grip } else { none }
+pub live preview: Layout? = @held?.latest.map(it => it.1)
+
+pub live handles: List<Handle> = if workshop.selected is :block(index) {
+  handles_of(workshop.built.blocks[index], 0.045 * workshop.shot.frame.width)
+} else {
+  []
+}
+
+// Takes hold of a handle or a part, if there's one there. A selected part comes before others of
+// its size.
+pub fn press(spot: Spot, slack: F64) {
+  base = workshop.bench.current.layout
+  if workshop.selected is some(part) and handle_under(part, spot, slack) is some(handle) {
+    @grip = Grip { base, part, handle, from: spot }
+    return
+  }
+
+  under = parts_under(base, workshop.reading, spot, slack)
+  top = under.first() else return let_go()
+  part = under.first_where(it => it == workshop.selected and (it is :block(_)) == (top is :block(_)))
+  @grip = Grip { base, part: part else top, handle: none, from: spot }
+}
+
+fn handle_under(part: Part, spot: Spot, slack: F64) -> Handle? {
+  if covers(workshop.built, part, spot, 0.0) { return none }
+  @handles.first_where(it => it.knob.distance(spot) <= slack)
+}
+
+// Returns false if nothing is held.
+pub fn drag(spot: Spot, slack: F64) -> Bool {
+  now = @held else return @grip is not none
+  workshop.pick(now.part)
+  change = dragged(now.base, now.part, now.handle, now.from, spot, slack / 2.0) else return true
+  after = changed(now.base, change) catch why {
+    workshop.refuse(why.reason)
+    return true
+  }
+
+  @grip = Grip { ..now, latest: (change, after) }
+  true
+}
+
+pub fn drop() {
+  latest = @held?.latest
+  let_go()
+
+  // A drag that went past a limit stops short of it, and the reason stays.
+  reason = workshop.refusal
+  workshop.change((latest else return).0)
+  workshop.refuse(reason)
+}
+
+pub fn let_go() { @grip = none }
+
+pub fn tap(spot: Spot, slack: F64) {
+  is_on_handle = @grip?.handle is not none
+  let_go()
+  if is_on_handle or move_to_dot(spot, slack) { return }
+  under = parts_under(workshop.built, workshop.reading, spot, slack)
+  goes_on = under == @last_tapped or under.first() == workshop.selected
+  workshop.pick(next_after(under, if goes_on { workshop.selected } else { none }))
+  @last_tapped = under
+}
+
+// While the start or the door is selected, a dot shows each place where it could go.
+fn move_to_dot(spot: Spot, slack: F64) -> Bool {
+  :fixture(fixture) = workshop.selected else return false
+  own = workshop.built.corner_of(fixture)
+  next = next_after(corners_nearest(workshop.built, fixture, spot), own) else return false
+  is_on_dot = spot_of(foot_of(workshop.built, fixture, next)).distance(spot) <= slack
+  is_on_dot and next != own and workshop.change(:put(fixture, next))
+}
+
+// After the last item, or one that isn't among them, comes the first.
+pub fn next_after<T: Copy + Equal>(items: [T], item: T?) -> T? {
+  position = items.find_where(it => it == item) else return items.first()
+  items[(position + 1) % items.size]
+}
