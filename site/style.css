@@ -11,6 +11,7 @@
   --gold: #f5b01e;
   --night: #14152b;
   --leap: #ff8068;
+  --flaw: #a81fb5;
   --font-heading: "Iowan Old Style", "Palatino Linotype", Palatino, Georgia, "Liberation Serif", serif;
 }
 

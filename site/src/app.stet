@@ -5,6 +5,7 @@ import ./commands
 import ./controls
 import ./drawing/camera { Frame }
 import ./game
+import ./tools
 import ./views/bench { Workshop }
 import ./views/heading { Heading, KeyLegend }
 import ./views/pads { Pads }
@@ -24,8 +25,8 @@ task follow_window_size {
 }
 
 fn press_key(key: KeyEvent) {
-  if game.is_building { return }
-  control = controls.control_for(key) else return commands.press(key)
+  if game.is_building { return tools.press(key) }
+  control = controls.control_for(key, among: commands.available) else return commands.press(key)
   key.prevent_default()
   if key.repeat and control is :jump | :flip { return }
   game.press(key.code, control)

@@ -1,5 +1,6 @@
 // What the keys do, and which directions are being held.
-import ./commands
+import widgets/shortcuts { Command }
+import ./commands { Order }
 import ./rules/steering { Sign, Steering }
 
 pub table Control | x: Sign | y: Sign {
@@ -12,7 +13,7 @@ pub table Control | x: Sign | y: Sign {
 }
 
 // Keys go by their place, so that WASD works in any layout. Those that say F or J flip as well.
-pub fn control_for(key: KeyEvent) -> Control? {
+pub fn control_for(key: KeyEvent, among: [Command<Order>] = commands.all) -> Control? {
   if key.ctrl or key.alt or key.meta { return none }
   letter = key.key.lower_ascii()
   match key.code {
@@ -22,7 +23,7 @@ pub fn control_for(key: KeyEvent) -> Control? {
     "ArrowDown" | "KeyS" => :down
     // On a button, the space bar is left to press the button, unless the player is steering.
     "Space" if key.target_is_self or not @holds.is_empty() => :jump
-    "KeyF" | "KeyJ" if commands.all.all(command => command.keys != letter) => :flip
+    "KeyF" | "KeyJ" if among.all(command => command.keys != letter) => :flip
     else => if letter is "f" | "j" { :flip } else { none }
   }
 }

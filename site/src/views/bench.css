@@ -1,5 +1,4 @@
 .workshop {
-  --flaw: #a81fb5;
   --field: #fffaf0;
   --rule: 1px solid color-mix(in srgb, var(--ink) 16%, transparent);
   position: absolute;

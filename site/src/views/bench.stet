@@ -85,6 +85,7 @@ view ToolButton(tool: Tool, icon: Drawing, words: Str = "", ...button) {
     aria-label={tool.label}
     aria-disabled={@obstacle is not none}
     data-tip={@obstacle else tool.label}
+    data-tip-keys={tool.keys.upper_ascii().replace("MOD", "Ctrl").replace("SHIFT", "Shift")}
     on.click={tools.use(tool)}
   >
     <Icon name={icon}/>

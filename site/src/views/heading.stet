@@ -33,7 +33,7 @@ pub view Heading() {
       </div>
     }
     <div class="tools">
-      for command in commands.all key command.label {
+      for command in commands.available key command.label {
         is_unavailable = command.id == :show and game.lacks_run
         <button
           class="ghost"
@@ -58,6 +58,7 @@ view OrderIcon(order: Order) {
       <Icon name={icons.play}/>
       <span class="wide-only">"Show me"</span>
     }
+    :revise => <Icon name={icons.pencil}/>
     :restart => <Icon name={icons.rotate_ccw}/>
     :choose_level => <Icon name={icons.layout_grid}/>
     :mute => <Icon name={if sound.is_muted { icons.volume_x } else { icons.volume_2 }}/>

@@ -3,6 +3,7 @@
 h2 { font: 1.6rem var(--font-heading); outline: none }
 .front { color: var(--front) }
 .behind { color: var(--behind) }
+.flawed { color: var(--flaw) }
 
 .plates { display: grid; grid-template-columns: repeat(auto-fill, minmax(min(13rem, 36vw), 1fr)); gap: 0.75rem }
 

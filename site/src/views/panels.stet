@@ -12,6 +12,7 @@ import ../rules/layout { Layout }
 import ../rules/levels
 import ../rules/record { Record }
 import ../shelf
+import ../tools
 import ../workshop
 import ./heading { Sparks }
 import ./words { caption, time_text }
@@ -115,28 +116,69 @@ view Thumbnail(built: Layout) {
   </svg>
 }
 
+// It begins with whatever the player is doing.
 pub view Help() {
   <Dialog class="help" aria-label="How to play" on.close={game.close_panel()}>
-    <h2 tabindex="-1" autofocus>"How to play"</h2>
-    <p>
-      "A drawing of a wire cube can be seen in two ways. Flip between them to reach the door. No line moves, but every near corner becomes a far one."
-    </p>
-    <ul>
-      <li>
-        <b class="front">"Red beams"</b>
-        " are in front of you, and block you where they cross your beam. Red posts stop you in the air too, and red rails stop a jump."
-      </li>
-      <li><b class="behind">"Blue beams"</b> " are behind you, and pass underneath."</li>
-      <li><b>"Ramps"</b> " run downhill to their near end, the way that the arrow points."</li>
-      <li><b>"Level rails"</b> " catch you when you land, whatever their color."</li>
-    </ul>
-    <p>
-      "Run and climb with the arrow keys or WASD, and hold a diagonal to turn onto a ramp. Jump with Space. Flip with F or J."
-    </p>
-    <p>
-      "At the exit, drag the scaffold to look around, or Tab to it and use the arrows, + and -."
-    </p>
-    <shortcuts.Sheet commands={commands.all}/>
+    if game.is_building { <WorkshopHelp/> }
+    <GameHelp/>
+    if not game.is_building { <WorkshopHelp/> }
     <footer><button on.click={game.close_panel()}>"Close"</button></footer>
   </Dialog>
+}
+
+view GameHelp() {
+  <h2 tabindex="-1" autofocus={not game.is_building}>"How to play"</h2>
+  <p>
+    "A drawing of a wire cube can be seen in two ways. Flip between them to reach the door. No line moves, but every near corner becomes a far one."
+  </p>
+  <ul>
+    <li>
+      <b class="front">"Red beams"</b>
+      " are in front of you, and block you where they cross your beam. Red posts stop you in the air too, and red rails stop a jump."
+    </li>
+    <li><b class="behind">"Blue beams"</b> " are behind you, and pass underneath."</li>
+    <li><b>"Ramps"</b> " run downhill to their near end, the way that the arrow points."</li>
+    <li><b>"Level rails"</b> " catch you when you land, whatever their color."</li>
+  </ul>
+  <p>
+    "Run and climb with the arrow keys or WASD, and hold a diagonal to turn onto a ramp. Jump with Space. Flip with F or J."
+  </p>
+  <p>
+    "At the exit, drag the scaffold to look around, or Tab to it and use the arrows, + and -."
+  </p>
+  <shortcuts.Sheet commands={commands.available}/>
+}
+
+view WorkshopHelp() {
+  <h2 tabindex="-1" autofocus={game.is_building}>"The workshop"</h2>
+  <p>
+    "Under All figures, make a new figure or copy any other. It needs blocks, a start on a rail and a door at a corner, and can have up to 60 cubes and three sparks."
+  </p>
+  <ul>
+    <li>
+      <b>"Select"</b>
+      " a part by clicking or tapping it, and again for the next thing under it. Drag it to move it, and drag a block's knobs to resize it. The start and the door go to any gold dot."
+    </li>
+    <li>
+      <b>"Layers"</b>
+      " are depths, and a higher one is farther away. Red is in front of what's selected, and blue is behind. Flip previews the other reading."
+    </li>
+    <li>
+      <b>"Look around"</b>
+      " by dragging the paper, and zoom with the wheel or two fingers, or with +, - and 0."
+    </li>
+    <li>
+      <b>"The arrow keys"</b>
+      " move what's selected by a pixel, or by 16 with Shift, and the start or the door by a cube. With nothing selected, they pan."
+    </li>
+    <li>
+      <b class="flawed">"Flaws"</b>
+      " are marked in purple, and stop a figure from being played. Beams may touch only at a corner of both, and no spark may be in reach of the doorway."
+    </li>
+    <li>
+      <b>"To share it,"</b>
+      " reach its door with every spark in two minutes or less. Your fastest such run becomes its Show me. Any change but a new name takes away the run and the record, and Undo brings them back."
+    </li>
+  </ul>
+  <shortcuts.Sheet commands={tools.listed}/>
 }
