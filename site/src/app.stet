@@ -9,7 +9,7 @@ import ./tools
 import ./views/bench { Workshop }
 import ./views/heading { Heading, KeyLegend }
 import ./views/pads { Pads }
-import ./views/panels { Help, LevelPicker }
+import ./views/panels { Help, LevelPicker, SharedLink }
 import ./views/results { Results }
 import ./views/stage { Stage }
 import ./views/unveiling { Unveiling }
@@ -58,6 +58,7 @@ view Page() {
     if not game.is_building { <Heading/> }
     if game.panel == :levels { <LevelPicker/> }
     if game.panel == :help { <Help/> }
+    if game.panel == :share { <SharedLink/> }
     <ConfirmDialog/>
     <Tooltips/>
     <ToastList/>

@@ -19,7 +19,7 @@ const longest_frame_ms = 100.0
 pub const no_run_reason =
   "Show me and Share need a run. Reach the door with every spark, in two minutes or less."
 
-pub type Panel = levels | help
+pub type Panel = levels | help | share
 
 // One of the eight, by its index, or one of the player's own, by its id on the shelf.
 pub type Choice = given(Int) | own(Text)

@@ -9,6 +9,7 @@ live saved = storage.records<Figure>("figures")
 // An id begins with a count, so these are in the order that they were added.
 pub live ids = @saved.all.keys().sorted()
 
+pub live is_loading = @saved.is_loading
 pub live has_failed = @saved.has_failed or @saved.is_unavailable
 
 pub fn get(id: Str) -> Figure? { @saved.all.get(id) }

@@ -7,6 +7,7 @@ import ./game
 import ./pointing { next_after }
 import ./rules/changes { parts_of }
 import ./rules/measures { Measure }
+import ./sharing
 import ./workshop
 
 pub table Tool  | label: Str              | keys: Literal {
@@ -31,6 +32,7 @@ pub table Tool  | label: Str              | keys: Literal {
   flip          | "Flip"                  | "f"
   play          | "Play"                  | "p"
   show          | "Show me"               | "h"
+  share | "Share" | "c"
   choose_level  | "All figures"           | "l"
   help          | "Help"                  | "?"
 }
@@ -115,6 +117,7 @@ pub fn use(tool: Tool) {
     :flip => workshop.flip()
     :play => game.restart()
     :show => game.show_solution()
+    :share => sharing.share()
     :choose_level => game.open(:levels)
     :help => game.open(:help)
   }
@@ -126,7 +129,7 @@ pub fn obstacle(tool: Tool) -> Text? {
     :undo if not workshop.bench.can_undo() => "There's nothing to undo."
     :redo if not workshop.bench.can_redo() => "There's nothing to redo."
     :play if not workshop.flaws.is_empty() => "A figure with a flaw can't be played."
-    :show if game.lacks_run => game.no_run_reason
+    :show | :share if game.lacks_run => game.no_run_reason
     else => none
   }
 }

@@ -33,6 +33,7 @@ pub view Workshop() {
       </div>
       <div class="trials">
         <ToolButton tool={:show} icon={icons.play} words="Show me" class="ghost terse"/>
+        <ToolButton tool={:share} icon={icons.link} words="Share" class="ghost terse"/>
         <ToolButton tool={:play} icon={icons.footprints} words="Play" class="primary"/>
       </div>
       <div class="ways-out">

@@ -1,9 +1,11 @@
-.picker, .help { background: var(--paper); color: var(--ink) }
+.picker, .help, .share { background: var(--paper); color: var(--ink) }
 .picker { width: min(62rem, 94vw); max-width: none }
 h2 { font: 1.6rem var(--font-heading); outline: none }
 .front { color: var(--front) }
 .behind { color: var(--behind) }
 .flawed { color: var(--flaw) }
+
+textarea { width: 100%; field-sizing: fixed; font-family: monospace; word-break: break-all; resize: none }
 
 .plates { display: grid; grid-template-columns: repeat(auto-fill, minmax(min(13rem, 36vw), 1fr)); gap: 0.75rem }
 

@@ -1,4 +1,4 @@
-// The two dialogs. The game is paused while either is open.
+// The dialogs. The game is paused while one is open.
 import icons { Icon }
 import widgets/dialog { Dialog }
 import widgets/shortcuts
@@ -11,6 +11,7 @@ import ../rules/flaws { flaws_of }
 import ../rules/layout { Layout }
 import ../rules/levels
 import ../rules/record { Record }
+import ../sharing
 import ../shelf
 import ../tools
 import ../workshop
@@ -114,6 +115,22 @@ view Thumbnail(built: Layout) {
   <svg viewBox={@shot.view_box()} aria-hidden="true">
     <path d={path_of_beams(built.beams())}/>
   </svg>
+}
+
+pub view SharedLink() {
+  <Dialog class="share" aria-label="Share this figure" on.close={game.close_panel()}>
+    <h2>"Share this figure"</h2>
+    <p>"The link holds its name, its layout and its run. None of that goes to a server."</p>
+    <textarea aria-label="Link" readonly rows="4" value={sharing.address}></textarea>
+    <p role="status">
+      match sharing.is_copied {
+        none => "Copying it…"
+        some(true) => "The link has been copied."
+        some(false) => "This browser wouldn't copy it. Select the link, and copy it yourself."
+      }
+    </p>
+    <footer><button autofocus on.click={game.close_panel()}>"Close"</button></footer>
+  </Dialog>
 }
 
 // It begins with whatever the player is doing.

@@ -16,6 +16,8 @@ em { color: var(--gold) }
 p { margin: 0.4rem 0 0; color: var(--faded-ink) }
 .leaps { color: var(--leap) }
 
+.reason { flex-basis: 100%; margin: 0; text-align: end }
+
 dl { display: flex; gap: 2rem; margin: 0 }
 dl > div { display: block }
 dt { color: var(--faded-ink); font-size: 0.8rem }
@@ -25,7 +27,7 @@ dd { margin: 0; font: 1.4rem var(--font-heading); white-space: nowrap }
   .results { gap: 0.25rem 1.5rem; padding-block: 0.5rem }
   h2, dd { font-size: 1.05rem }
   dl { gap: 1rem }
-  p { display: none }
+  p:not(.reason) { display: none }
 }
 
 @keyframes appear { from { opacity: 0 } }

@@ -2,6 +2,8 @@
 import ../game
 import ../progress
 import ../rules/levels
+import ../sharing
+import ../workshop
 import ./words { time_text }
 
 pub view Results() {
@@ -35,6 +37,7 @@ pub view Results() {
       <div><dt>"Falls"</dt><dd>{game.played.falls}</dd></div>
     </dl>
     <Onward/>
+    if game.lacks_run { <p class="reason">{game.no_run_reason}</p> }
   </section>
 }
 
@@ -56,7 +59,12 @@ view Onward() {
       </button>
     } else {
       <button disabled={@is_early} on.click={game.restart()}>"Run it again"</button>
-      if game.chosen is :given(index) and index + 1 < levels.all.size {
+      if game.chosen is :own(id) {
+        <button id="onward" disabled={@is_early} on.click={workshop.open(id)}>"Edit"</button>
+        <button class="primary" disabled={@is_early or game.lacks_run} on.click={sharing.share()}>
+          "Share"
+        </button>
+      } else if game.chosen is :given(index) and index + 1 < levels.all.size {
         <button
           id="onward"
           class="primary"
