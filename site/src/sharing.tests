@@ -2,8 +2,9 @@ import test_tabs { BrowserTab, becomes_true, css, open_tab, wait }
 import ./helpers { build_plank, enter, finish_first_level, hold, open_game, run_right, runner_at }
 import ./rules/block { Block }
 import ./rules/layout { Layout, Place, plank, plank_block }
+import ./rules/levels
 import ./rules/link { forged }
-import ./rules/run { plank_run_of, right_for }
+import ./rules/run { plank_run_of, right_for, solution_run }
 
 with test_tabs
 
@@ -148,4 +149,121 @@ test "a bad link's message waits for a tab that was opened in the background, un
   tab.visit("/#{forged(plank, right_for(175))}")
   wait(1s)
   expect tab.count(css(".toast")) == 0
+}
+
+// Makes the moves of figure 1's Show me at the keyboard. It takes a frame rate of 120, so that
+// looking every 4 ms misses no tick.
+fn follow_first_solution(tab: BrowserTab) {
+  tab.key_down("right")
+  for cue in levels.all[0].solution {
+    match cue {
+      :right_to(x) => while tab.count(css(".runner")) == 1 and runner_at(tab).0 < F64(x) {
+        wait(4ms)
+      }
+      :jump => tab.press("space")
+      else => tab.press("f")
+    }
+  }
+
+  tab.key_up("right")
+}
+
+fn copy_underpass(tab: BrowserTab) {
+  tab.click("All figures")
+  tab.click("Copy The Underpass")
+  enter(tab, "Name", "The Underpass")
+}
+
+test "a copy of figure 1 can be shared only with all three sparks, and has a record of its own" {
+  set_time_limit(120s)
+  tab = open_game()
+  records = `{"records":{"The Underpass":{"ticks":1200,"sparks":1}}}`
+  tab.store(:local, "progress", records)
+  copy_underpass(tab)
+  tab.click("Play")
+  tab.set_frame_rate(20)
+  wait(100ms)
+
+  // A jump goes over the first spark.
+  tab.key_down("right")
+  for (key, time) in [("f", 750ms), ("space", 750ms), ("space", 950ms), ("f", 1100ms), ("f", 2s)] {
+    tab.press(key)
+    wait(time)
+  }
+
+  tab.key_up("right")
+  expect tab.is_visible("2 of 3") and tab.is_visible("Best") and tab.is_disabled("Share")
+  expect tab.has_text(css(".results"), "need a run")
+
+  tab.set_frame_rate(120)
+  tab.click("Run it again")
+  wait(100ms)
+  moves = solution_run(levels.all[0])
+  follow_first_solution(tab)
+  expect shown_results(tab)
+    == ["52 m on paper. 87 m in space.", "1 leap through depth", "3.6 s", "0", "3", "3 of 3"]
+  tab.set_frame_rate(10)
+  wait(2s)
+  expect link.read(shared_link(tab)[2..]).run == moves and moves.ticks() == 436
+
+  tab.press("l")
+  tab.click("Delete The Underpass")
+  tab.click(css(".confirm button", text: "Delete"))
+  expect tab.texts(css(".plate small"))[0] == "Best 10.0 s"
+    and tab.stored(:local, "progress") == records
+}
+
+// Notes each new place or time that's drawn, until the runner leaves by the door.
+fn watch(tab: BrowserTab, edit seen: List<Text>, time: Duration) {
+  for _ in 0..time.ms() / 4 {
+    if tab.count(css(".runner")) == 0 { return }
+    (x, y) = runner_at(tab)
+    now = "{x} {y} at {tab.texts(css("[role=timer]"))[0]}"
+    if seen.last() != now { seen.push(now) }
+    wait(4ms)
+  }
+}
+
+test "a link's Show me follows a run with early and double flips, a pause and a fall, tick for tick" {
+  set_time_limit(120s)
+  tab = open_game()
+  build_plank(tab)
+  tab.click("Add spark")
+  for (label, value) in [("X", "300"), ("Y", "24")] { enter(tab, label, value) }
+  tab.set_frame_rate(120)
+  tab.click("Play")
+  tab.press("f")
+  wait(200ms)
+
+  // It runs off the left end, pauses in the air, comes back, jumps, and then runs to the door.
+  var places = List<Text>()
+  for (keys, held, time) in [
+    ("", "left", 320ms),
+    ("f f", "left", 200ms),
+    ("?", "down", 1s),
+    ("space", "down", 800ms),
+    ("f", "right", 2s),
+  ] {
+    for key in keys.words() { tab.press(key) }
+    if keys == "?" {
+      wait(3s)
+      tab.click("Close")
+    }
+
+    tab.key_down(held)
+    watch(tab, edit places, time)
+    tab.key_up(held)
+  }
+
+  results = shown_results(tab)
+  expect results[3..] == ["1", "4", "1 of 1"]
+  tab.set_frame_rate(10)
+  wait(2s)
+  friend = open_elsewhere(shared_link(tab))
+  friend.set_frame_rate(120)
+  wait(200ms)
+  friend.press("h")
+  var shown = List<Text>()
+  watch(friend, edit shown, 5s)
+  expect places.size > 300 and shown == places and shown_results(friend) == results
 }

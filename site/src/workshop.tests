@@ -159,3 +159,70 @@ test "the workshop says when a change couldn't be kept, and keeps it once it can
   tab.click("Add spark")
   expect tab.has_text(css(".tally"), "Kept in this browser.")
 }
+
+fn open_second_tab() -> BrowserTab {
+  other = open_tab("/")
+  other.set_frame_rate(10)
+  other
+}
+
+test "two tabs that work on two figures at once lose neither" {
+  tab = open_plank()
+  other = open_second_tab()
+  other.click("All figures")
+  other.click("Copy Plank")
+  for _ in 0..3 {
+    tab.click("Add spark")
+    other.click("Add block")
+  }
+
+  other.reload()
+  reopen(other, "Plank")
+  expect parts_listed(other).size == 6 and parts_listed(other)[..3] == plank_parts
+  reopen(tab, "Copy of Plank")
+  expect parts_listed(tab).count(it => it.starts_with("Block")) == 4 and parts_listed(tab).size == 6
+  expect tab.is_disabled("Undo")
+}
+
+test "another tab's change is a step that Undo takes back, and its deletion closes the workshop" {
+  tab = open_plank()
+  other = open_second_tab()
+  reopen(other, "Plank")
+  other.click("Add spark")
+  expect parts_listed(tab).size == 4
+  tab.click("Undo")
+  expect parts_listed(tab) == plank_parts and parts_listed(other) == plank_parts
+
+  other.click("All figures")
+  other.click("Delete Plank")
+  other.click(css(".confirm button", text: "Delete"))
+  expect tab.is_visible("That figure has been deleted.") and standing(tab) == ""
+}
+
+test "a run doesn't count if another tab changes or deletes the figure while it's being made" {
+  tab = open_plank()
+  tab.set_frame_rate(10)
+  tab.click("Play")
+  hold(tab, "right", 500ms)
+  other = open_second_tab()
+  is_deleted = each(false, true)
+  if is_deleted {
+    other.click("All figures")
+    other.click("Delete Plank")
+    other.click(css(".confirm button", text: "Delete"))
+  } else {
+    reopen(other, "Plank")
+    other.click("Add spark")
+  }
+
+  hold(tab, "right", 3s)
+  expect tab.is_visible(css(".results")) and tab.is_disabled("Share")
+  expect standing(tab) == if is_deleted { "" } else { "Not finished" }
+}
+
+test "random clicks and keys never break the workshop" {
+  set_time_limit(120s)
+  tab = open_plank()
+  tab.set_frame_rate(10)
+  tab.run_random_steps(40)
+}
