@@ -51,7 +51,7 @@ view Page() {
       <Unveiling played={game.played} frame={@frame}/>
       <Results/>
     } else {
-      <Stage played={game.played} frame={@frame}/>
+      <Stage played={game.played} frame={@frame} is_own={game.chosen is :own(_)}/>
       <KeyLegend/>
       <Pads/>
     }

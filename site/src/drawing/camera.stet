@@ -1,7 +1,7 @@
 // Which part of the page the window shows. It depends only on where the runner is drawn, with no
 // easing, so nothing is still drifting when the player flips.
 import ../rules/level { Bounds }
-import ../rules/space { Point }
+import ../rules/space { Point, units_per_pixel }
 import ./pen { Spot, pixels, spot_of }
 
 const least_width = 720.0
@@ -45,6 +45,13 @@ pub fn Frame.follow(self, runner: Spot, bounds: Bounds) -> Shot {
   // But it keeps up with a runner who would go behind the heading.
   lowest = runner.y - runner_height - @heading + @height / 2.0
   Shot { center: Spot { ..center, y: min(center.y, lowest) }, frame: self }
+}
+
+// A player's own figure can be tall enough for a fall to go far past its side, or have a spark out
+// there. These bounds have the camera go too.
+pub fn stretched_to(bounds: Bounds, feet: Point) -> Bounds {
+  leeway = 60 * units_per_pixel
+  Bounds { ..bounds, left: min(bounds.left, feet.x + leeway), right: max(bounds.right, feet.x - leeway) }
 }
 
 // At a zoom of 1, this shows all of the spots in the part of the window that's above the results.

@@ -1,5 +1,5 @@
 // The level, as a flat drawing.
-import ../drawing/camera { Frame }
+import ../drawing/camera { Frame, stretched_to }
 import ../drawing/faces { visible_faces }
 import ../drawing/pen { path_of_beams, path_through, spot_of, translate }
 import ../drawing/pose { Pose }
@@ -11,16 +11,17 @@ import ../rules/runner { Runner }
 import ../rules/space { Beam, Point, Reading }
 import ../rules/trail { Trail }
 
-pub view Stage(played: Attempt, frame: Frame) {
+pub view Stage(played: Attempt, frame: Frame, is_own: Bool) {
   live course = played.level
   live beams = played.beams
   live layers = stack(@beams)
   live feet = played.runner.point()
   live bounds = @course.bounds()
+  live scope = if is_own { stretched_to(@bounds, @feet) } else { @bounds }
 
   <svg
     class="stage"
-    viewBox={frame.follow(spot_of(@feet), @bounds).view_box()}
+    viewBox={frame.follow(spot_of(@feet), @scope).view_box()}
     role="group"
     aria-label="A runner on a scaffold of wire cubes"
   >

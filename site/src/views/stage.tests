@@ -1,5 +1,5 @@
 import test_tabs { BrowserTab, becomes_true, css, wait }
-import ../helpers { hold, lines_of, open_game, runner_at }
+import ../helpers { build_plank, enter, hold, lines_of, numbers_in, open_game, runner_at }
 import ../rules/levels
 
 with test_tabs
@@ -115,4 +115,22 @@ test "on a phone that's held sideways, the heading doesn't hide a runner above t
   wait(5s)
   expect runner_at(tab).1 > 600.0
   expect tab.bounding_box(css(".runner .head")).y >= tab.bounding_box(css(".heading")).height
+}
+
+test "the camera keeps a runner in sight who falls far past the side of a tall figure of mine" {
+  tab = open_game()
+  build_plank(tab)
+  tab.click("Add block")
+  for (label, value) in [("X", "0"), ("Y", "-5000")] { enter(tab, label, value) }
+  tab.set_frame_rate(10)
+  tab.click("Play")
+  tab.key_down("left")
+  for _ in 0..10 {
+    wait(500ms)
+    [left, top, width, height] = numbers_in(read(tab, ".stage", "viewBox")) else panic("no viewBox")
+    (x, y) = runner_at(tab)
+    expect left + 100.0 < x < left + width and top < -y < top + height
+  }
+
+  expect runner_at(tab).0 < -1200.0
 }
