@@ -8,7 +8,13 @@ import ./workshop
 
 // A drag is shown as it goes, and made as one change when it ends. `base` is the layout that it
 // began in, and `latest` is the last change on the way that the limits allowed.
-data Grip { base: Layout, part: Part, handle: Handle?, from: Spot, latest: (Change, Layout)? = none }
+data Grip {
+  base: Layout,
+  part: Part,
+  handle: Handle?,
+  from: Spot,
+  latest: (Change, Layout)? = none,
+}
 
 var grip: Grip? = none
 
@@ -36,7 +42,8 @@ pub fn press(spot: Spot, slack: F64) {
 
   under = parts_under(base, workshop.reading, spot, slack)
   top = under.first() else return let_go()
-  part = under.first_where(it => it == workshop.selected and (it is :block(_)) == (top is :block(_)))
+  part =
+    under.first_where(it => it == workshop.selected and (it is :block(_)) == (top is :block(_)))
   @grip = Grip { base, part: part else top, handle: none, from: spot }
 }
 

@@ -32,7 +32,7 @@ pub table Tool  | label: Str              | keys: Literal {
   flip          | "Flip"                  | "f"
   play          | "Play"                  | "p"
   show          | "Show me"               | "h"
-  share | "Share" | "c"
+  share         | "Share"                 | "c"
   choose_level  | "All figures"           | "l"
   help          | "Help"                  | "?"
 }

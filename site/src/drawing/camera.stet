@@ -51,7 +51,11 @@ pub fn Frame.follow(self, runner: Spot, bounds: Bounds) -> Shot {
 // there. These bounds have the camera go too.
 pub fn stretched_to(bounds: Bounds, feet: Point) -> Bounds {
   leeway = 60 * units_per_pixel
-  Bounds { ..bounds, left: min(bounds.left, feet.x + leeway), right: max(bounds.right, feet.x - leeway) }
+  Bounds {
+    ..bounds,
+    left: min(bounds.left, feet.x + leeway),
+    right: max(bounds.right, feet.x - leeway),
+  }
 }
 
 // At a zoom of 1, this shows all of the spots in the part of the window that's above the results.

@@ -160,9 +160,7 @@ view GameHelp() {
   <p>
     "Run and climb with the arrow keys or WASD, and hold a diagonal to turn onto a ramp. Jump with Space. Flip with F or J."
   </p>
-  <p>
-    "At the exit, drag the scaffold to look around, or Tab to it and use the arrows, + and -."
-  </p>
+  <p>"At the exit, drag the scaffold to look around, or Tab to it and use the arrows, + and -."</p>
   <shortcuts.Sheet commands={commands.available}/>
 }
 
