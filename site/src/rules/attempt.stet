@@ -33,6 +33,7 @@ pub type Attempt {
   pub readonly flips: Int = 0,
   pub readonly falls: Int = 0,
   pub readonly is_finished: Bool = false,
+  flipped_beams: List<Beam>,
   checkpoint: Footing,
   marks_at_checkpoint: Int = 1,
   resting_ticks: Int = 0,
@@ -41,6 +42,9 @@ pub type Attempt {
   claim @reading.shows(@level.beams(), @beams) and are_regular(@beams)
   claim every method { @level == old @level }
   claim every method except [flip] { @beams == old @beams and @reading == old @reading }
+
+  // The other reading is kept ready, since checking a link can take a flip on every tick.
+  claim @flipped_beams == @beams.map(beam => beam.flipped())
 
   // The runner is on one of them or in the air, and the checkpoint is on their latest rail.
   claim @runner.stance.is_among(@beams)
@@ -72,6 +76,7 @@ pub fn Attempt.new(take course: Level) -> Attempt {
   beams = course.beams()
   if not beams.has(start.beam) { panic("a level has to start on one of its rails") }
   Attempt {
+    flipped_beams: beams.map(beam => beam.flipped()),
     beams,
     runner: Runner { stance: :on_beam(start) },
     sparks_left: course.sparks,
@@ -96,7 +101,7 @@ pub fn Attempt.flip(edit self) {
   claim @resting_ticks == old @resting_ticks and @marks_at_checkpoint == old @marks_at_checkpoint
 
   @reading = @reading.other()
-  @beams = @beams.map(beam => beam.flipped())
+  swap(edit @beams, edit @flipped_beams)
   @runner = @runner.flipped()
   @checkpoint = @checkpoint.flipped()
   @flips += 1

@@ -63,8 +63,9 @@ pub fn find_crossing(own: Beam, other: Beam) -> Crossing? {
   (x, y) = (other.start.x - own.start.x, other.start.y - own.start.y)
   determinant = own.axis.dx * other.axis.dy - own.axis.dy * other.axis.dx
   own_step = (x * other.axis.dy - y * other.axis.dx) / determinant
+  if not own.has_step(own_step) { return none }
   other_step = (x * own.axis.dy - y * own.axis.dx) / determinant
-  if not own.has_step(own_step) or not other.has_step(other_step) { return none }
+  if not other.has_step(other_step) { return none }
   if not own.at(own_step).overlaps(other.at(other_step)) { return none }
   Crossing { own_step, other_step }
 }

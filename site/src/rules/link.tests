@@ -2,7 +2,7 @@ import ./block { Block }
 import ./figure { finished_plank, play }
 import ./layout { Corner, Place, plank, plank_block }
 import ./levels
-import ./run { plank_run_of, right_for, solution_run }
+import ./run { Stretch, plank_run_of, right_for, solution_run }
 
 // A link that nothing has checked, as someone who altered one could make.
 pub fn forged(built: Layout, moves: Run, name: Str = "Plank") -> Text {
@@ -75,4 +75,13 @@ test "a link with any contents is refused, or else can be finished" (parcel: Par
   expect is_refused_or_sound(text)
   expect is_refused_or_sound(text_of(parcel))
   expect is_refused_or_sound(forged(plank, parcel.run))
+}
+
+test "the link that takes the most checking has 60 blocks, and a flip on nearly every tick" {
+  set_time_limit(120s)
+  cubes = List.filled_by(60, i => Block { x: 160 * (i % 3), y: 0, layer: 0 })
+  built = Layout { ..plank, blocks: cubes, door: Corner { block: 2, across: 1 } }
+  waiting = List.filled(14_224, Stretch { flips: 1, y: -1, ticks: 1 })
+  moves = Run { stretches: waiting + [Stretch { y: -1, ticks: 1 }, Stretch { x: 1, ticks: 175 }] }
+  expect read(forged(built, moves)).run == moves and moves.ticks() == 14_400
 }

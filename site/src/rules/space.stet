@@ -78,7 +78,12 @@ pub spec fn Beam.has_point(self, step: Int, point: Point) -> Bool {
     and point.depth == @start.depth + @tilt * step
 }
 
-pub fn Beam.has_corner(self, corner: Point) -> Bool { @start == corner or @end() == corner }
+// Each tick asks this of every beam, so most are ruled out before their end is worked out.
+pub fn Beam.has_corner(self, corner: Point) -> Bool {
+  claim result == (@start == corner or @end() == corner)
+
+  @start == corner or (@start.x + @axis.dx * @axis.steps == corner.x and @end() == corner)
+}
 
 // Downhill is toward the player. This is 1 if that's the beam's end, -1 if it's the start, and 0 if
 // the beam is level.
