@@ -44,7 +44,7 @@ pub type Attempt {
   claim every method except [flip] { @beams == old @beams and @reading == old @reading }
 
   // The other reading is kept ready, since checking a link can take a flip on every tick.
-  claim @flipped_beams == @beams.map(beam => beam.flipped())
+  claim Reading.from_below.shows(@beams, @flipped_beams)
 
   // The runner is on one of them or in the air, and the checkpoint is on their latest rail.
   claim @runner.stance.is_among(@beams)
@@ -280,7 +280,7 @@ fn Attempt.meet_level(edit self) -> Happening? {
 }
 
 // Things touch if they look as if they do, whatever their depths are.
-fn is_touching(feet: Point, thing: Point) -> Bool {
+pub fn is_touching(feet: Point, thing: Point) -> Bool {
   max((thing.x - feet.x).abs(), (thing.y - feet.y - waist_height).abs()) <= touching_distance
 }
 

@@ -27,7 +27,13 @@ pub fn Block.outer_corners(self) -> List<Point> {
   ])
 }
 
+// Before any flip, every ramp slopes the same way.
+pub spec fn is_as_built(beam: Beam) -> Bool {
+  beam.tilt == if beam.axis == :ramp { ramp_tilt } else { 0 }
+}
+
 pub fn Block.beams(self) -> List<Beam> {
+  claim every beam in result { is_as_built(beam) }
   claim every beam in result { beam.is_regular() and beam.start.y >= @y * units_per_pixel }
 
   var beams = List<Beam>()

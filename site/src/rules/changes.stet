@@ -22,6 +22,17 @@ pub fn parts_of(built: Layout) -> List<Part> {
 pub fn changed(before: Layout, change: Change) -> Layout {
   claim if succeeds { result.keeps_limits() }
 
+  // The start and the door keep their corners of a block that moves, or that still has them.
+  claim if succeeds and change is :set_block(index, cubes) {
+    result.blocks == before.blocks.with_item_at(index, cubes)
+      and result.sparks == before.sparks
+      and every fixture: Fixture {
+        if before.corner_of(fixture) is some(at) and result.has_room(fixture, at) {
+          result.corner_of(fixture) == at
+        }
+      }
+  }
+
   var after = before
   match change {
     :add_block(cubes) => after.blocks.push(cubes)

@@ -2,7 +2,7 @@
 import json { Json }
 import ./attempt { Attempt }
 import ./changes { Change, changed }
-import ./flaws { flaws_of }
+import ./flaws { flaws_of, is_flawless }
 import ./layout { Layout, Refusal }
 import ./level { Level }
 import ./record { Record }
@@ -44,6 +44,8 @@ pub fn name_of_copy(original: Str) -> Text {
 
 // This is none if the figure has a flaw.
 pub fn Figure.playable(self) -> Level? {
+  claim result == if is_flawless(@layout) { @layout.level(@name) } else { none }
+
   if flaws_of(@layout).is_empty() { @layout.level(@name) } else { none }
 }
 

@@ -1,5 +1,6 @@
 // What keeps a layout from being played.
-import ./attempt { is_in_doorway, is_within_reach }
+import ./attempt { is_in_doorway, is_touching, is_within_reach }
+import ./block { is_as_built }
 import ./crossing { Crossing, find_crossing, touch_at }
 import ./layout { Fixture, Layout }
 import ./space { Beam, Point, units_per_pixel }
@@ -8,6 +9,8 @@ import ./space { Beam, Point, units_per_pixel }
 pub type Flaw = missing(Fixture) | touching(List<Point>) | spark_at_door(Int)
 
 pub fn flaws_of(built: Layout) -> List<Flaw> {
+  claim result.is_empty() == is_flawless(built)
+
   var flaws = List<Flaw>()
   if built.start is none { flaws.push(:missing(:start)) }
   if built.door is none { flaws.push(:missing(:door)) }
@@ -30,10 +33,42 @@ pub spec fn clash_at(own: Beam, other: Beam, at: Crossing) -> Bool {
     and (0 < at.own_step < own.axis.steps or 0 < at.other_step < other.axis.steps)
 }
 
+pub spec fn clash(own: Beam, other: Beam) -> Bool {
+  opaque
+  any at: Crossing { clash_at(own, other, at) }
+}
+
+pub spec fn none_clash(beams: [Beam]) -> Bool {
+  every later in 0..beams.size {
+    every earlier in 0..later { not clash(beams[later], beams[earlier]) }
+  }
+}
+
+pub spec fn is_flawless(built: Layout) -> Bool {
+  built.start is not none
+    and none_clash(built.beams())
+    and built.door is some(door)
+    and every spark in built.sparks {
+      not any feet: Point {
+        is_in_doorway(feet, built.point_at(door)) and is_within_reach(feet, spark.point())
+      }
+    }
+}
+
 fn touches_among(beams: [Beam]) -> List<Point> {
+  spec is_built = every beam in beams { is_as_built(beam) }
+  claim if is_built { result.is_empty() == none_clash(beams) }
+
   var points = List<Point>()
   for later, own in beams {
-    for other in beams[..later] {
+    invariant if is_built { points.is_empty() == none_clash(beams[..later]) }
+
+    for earlier, other in beams[..later] {
+      invariant if is_built {
+        points.is_empty()
+          == (none_clash(beams[..later]) and every i in 0..earlier { not clash(own, beams[i]) })
+      }
+
       if touching_point(own, other) is some(point) { points.push(point) }
     }
   }
@@ -43,6 +78,10 @@ fn touches_among(beams: [Beam]) -> List<Point> {
 
 // Where the two clash, or the middle of the stretch over which they do.
 fn touching_point(own: Beam, other: Beam) -> Point? {
+  claim if own.axis != other.axis or own.tilt == other.tilt {
+    (result is not none) == clash(own, other)
+  }
+
   steps = own.axis.steps
   if own.axis == other.axis {
     shift = if own.axis == :post {
@@ -52,6 +91,18 @@ fn touching_point(own: Beam, other: Beam) -> Point? {
     }
 
     overlaps = 0 < shift.abs() < steps and own.at(shift) == other.start
+    prove if overlaps and own.tilt == other.tilt {
+      clash_at(
+        own,
+        other,
+        if shift > 0 {
+          Crossing { own_step: shift, other_step: 0 }
+        } else {
+          Crossing { own_step: 0, other_step: -shift }
+        },
+      )
+    }
+
     return if overlaps { own.at((shift + steps) / 2) } else { none }
   }
 
@@ -63,6 +114,16 @@ fn touching_point(own: Beam, other: Beam) -> Point? {
 fn is_found_from_doorway(spark: Point, sill: Point) -> Bool {
   claim result == any feet: Point { is_in_doorway(feet, sill) and is_within_reach(feet, spark) }
 
-  (spark.x - sill.x).abs() <= 60 * units_per_pixel
-    and -42 * units_per_pixel <= spark.y - sill.y <= 106 * units_per_pixel
+  // Of the places in the doorway, this is the nearest to the spark.
+  feet = Point {
+    ..sill,
+    x: spark.x.clamp(sill.x - 30 * units_per_pixel, sill.x + 30 * units_per_pixel),
+    y: (spark.y - 18 * units_per_pixel).clamp(
+      sill.y - 30 * units_per_pixel,
+      sill.y + 58 * units_per_pixel,
+    ),
+  }
+
+  prove is_in_doorway(feet, sill)
+  is_touching(feet, spark)
 }

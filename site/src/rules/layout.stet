@@ -1,5 +1,5 @@
 // What a player builds: blocks, a start, a door and sparks, and the limits that they keep to.
-import ./block { Block }
+import ./block { Block, is_as_built }
 import ./level { Level }
 import ./space { Beam, Point, units_per_pixel }
 
@@ -78,7 +78,11 @@ pub fn Layout.find_corner(self, fixture: Fixture, point: Point) -> Corner? {
   @corners_for(fixture).first_where(at => @point_at(at) == point)
 }
 
-pub fn Layout.beams(self) -> List<Beam> { @blocks.flat_map(it => it.beams()) }
+pub fn Layout.beams(self) -> List<Beam> {
+  claim every beam in result { is_as_built(beam) }
+
+  @blocks.flat_map(it => it.beams())
+}
 
 pub fn Layout.cube_count(self) -> Int { @blocks.sum(it => it.wide * it.high * it.deep) }
 

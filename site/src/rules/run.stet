@@ -36,6 +36,8 @@ pub fn Run.inputs(self) -> List<Input> {
 }
 
 fn Run.add(edit self, input: Input) {
+  claim @inputs() == old @inputs() + [input] and @ticks() == old @ticks() + 1
+
   if @stretches.last() is some(last) and last.input() == input {
     @stretches[@stretches.size - 1].ticks += 1
     return
@@ -56,8 +58,14 @@ pub fn is_complete(played: Attempt) -> Bool {
   played.is_finished and played.sparks_left.is_empty() and played.ticks <= longest_run
 }
 
+pub spec fn takes_every_spark(played: Attempt, ticks: Int) -> Bool {
+  played.is_finished and played.sparks_left.size == 0 and played.ticks == ticks
+}
+
 // The run has to take just as long as it says, so that a faster one can be told from a slower.
 pub fn Run.qualifies(self, course: Level) -> Bool {
+  claim result == (@ticks() <= 14_400 and takes_every_spark(replayed(course, @inputs()), @ticks()))
+
   if @ticks() > longest_run { return false }
   played = replayed(course, @inputs())
   is_complete(played) and played.ticks == @ticks()
