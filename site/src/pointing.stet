@@ -62,6 +62,7 @@ pub fn drag(spot: Spot, slack: F64) -> Bool {
     return true
   }
 
+  workshop.refuse("")
   @grip = Grip { ..now, latest: (change, after) }
   true
 }

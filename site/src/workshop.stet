@@ -93,7 +93,20 @@ fn revise(make_change: fn(edit Figure) fails Refusal) -> ignorable Bool {
 
 pub fn refuse(why: Str) { @refusal = why }
 
-pub fn rename(name: Str) { revise(it => it.rename(name)) }
+task forget_refusal {
+  restart on @refusal
+
+  if @refusal == "" { return }
+  await sleep(6s)
+  @refusal = ""
+}
+
+// A click on Play enters the name too, so the reason for refusing one has to outlast the workshop.
+pub fn rename(name: Str) {
+  if revise(it => it.rename(name)) { return }
+  toasts.show(@refusal, kind: :warning)
+  @refusal = ""
+}
 
 pub fn change(wanted: Change) -> ignorable Bool { revise(it => it.change(wanted)) }
 
@@ -124,10 +137,7 @@ pub fn zoom(scale: F64) {
 
 pub fn show(points: [Point]) { @shot = lens.showing(@shot, points) }
 
-pub fn pick(part: Part?) {
-  @picked = part
-  @refusal = ""
-}
+pub fn pick(part: Part?) { @picked = part }
 
 // Picks a part, and brings it into sight.
 pub fn select(part: Part?) {

@@ -134,19 +134,33 @@ test "a figure of 60 cubes can be edited, played and revealed, and no limit can 
     ("Layer", "21", "Layers go from -20 to 20."),
     ("X", "5001", "Places go from -5,000 to 5,000 each way."),
     ("Wide", "1000000000", "A figure has at most 60 cubes."),
-    ("Name", "x".repeat(41), "A name has 1 to 40 characters."),
   ] {
     before = tab.value(label)
     enter(tab, label, value)
     expect refusal_shown(tab) == reason and tab.value(label) == before
   }
 
+  enter(tab, "Name", "x".repeat(41))
+  expect tab.is_visible("A name has 1 to 40 characters.") and tab.value("Name") == "Plank"
   tab.click("Add block")
   expect refusal_shown(tab) == "A figure has at most 60 cubes."
   for _ in 0..4 { tab.click("Add spark") }
   expect refusal_shown(tab) == "A figure has at most 3 sparks." and parts_listed(tab).size == 6
   run_right(tab)
   expect tab.is_visible(css(".solid")) and tab.is_visible("0 of 3")
+}
+
+test "the reason for a refusal outlasts the click that entered the change" {
+  tab = open_plank()
+  tab.type("Across", "4")
+  tab.click("Place start")
+  expect refusal_shown(tab) == "The door has to be at one of a block's corners."
+  wait(7s)
+  expect refusal_shown(tab) == ""
+  tab.type("Name", "")
+  tab.click("Play")
+  expect tab.is_visible("A name has 1 to 40 characters.")
+    and tab.texts(css(".caption")) == ["Plank"]
 }
 
 test "the workshop says when a change couldn't be kept, and keeps it once it can" {

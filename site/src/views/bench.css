@@ -27,6 +27,7 @@ aside { grid-area: aside; display: flex; flex-direction: column; gap: 0.9rem; pa
 .additions :global(svg) { width: 1.25rem; height: 1.25rem }
 .additions .lacking { border: 1.5px dashed var(--flaw); color: var(--flaw) }
 .tally { margin: auto 0 0; color: var(--faded-ink); font-size: 0.8rem }
+.tally:has(strong) { order: -1; margin: 0 }
 strong { color: var(--front) }
 
 @media (max-width: 900px) {

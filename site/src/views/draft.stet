@@ -19,8 +19,11 @@ import ./stage { Body, Dots, Exit, Shading, Spark, Wires }
 pub view Draft() {
   var pointers = Pointers()
 
-  // A second finger, or any button but the main one, only pans and zooms.
+  // A second finger, or the middle button, only pans and zooms.
   fn press(pointer: PointerEvent) {
+    // The browser's menu would take the rest of a right click.
+    if pointer.button == 2 { return }
+
     // A finger leaves the focus in a field, whose entry would then go to the next part that's
     // picked.
     game.take_focus()

@@ -184,7 +184,7 @@ view WorkshopHelp() {
     </li>
     <li>
       <b>"The arrow keys"</b>
-      " move what's selected by a pixel, or by 16 with Shift, and the start or the door by a cube. With nothing selected, they pan."
+      " move what's selected by a pixel, or by 16 with Shift, and the start or the door by a cube. With nothing selected, they pan. The panel has each number to type, and says which block the start or the door is on."
     </li>
     <li>
       <b class="flawed">"Flaws"</b>
