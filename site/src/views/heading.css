@@ -11,11 +11,12 @@
 }
 
 :global(.dark) .heading { background: none }
+hgroup { min-width: 0 }
 h1 { margin: 0; font: clamp(1.1rem, 3.2vh, 1.6rem) / 1.15 var(--font-heading); transition: font-size 500ms }
 .cover h1 { font-size: clamp(1.6rem, min(4.6vw, 8vh), 4.5rem) }
 .near { color: var(--front) }
 .far { color: var(--behind) }
-.caption { margin: 0.2rem 0 0; color: var(--faded-ink); font: italic 1.15rem var(--font-heading); white-space: pre-wrap; overflow-wrap: anywhere }
+.caption { margin: 0.2rem 0 0; color: var(--faded-ink); font: italic 1.15rem var(--font-heading); white-space: nowrap; overflow-x: clip; text-overflow: ellipsis }
 .showing { width: fit-content; margin-top: 0.4rem; padding: 0.2rem 0.7rem; border-radius: 1rem; background: var(--gold); color: var(--ink) }
 
 .score { display: flex; align-items: center; gap: 0.5rem; height: 2.25rem; font: 1.25rem var(--font-heading) }
@@ -61,6 +62,11 @@ kbd.flip { background: var(--front); color: #fff }
   hgroup { grid-column: 1 / -1 }
   .score { gap: 0; font-size: 1rem }
   .tools { margin-inline-end: -0.6rem }
+}
+
+/* A player's own figure has a sixth button, to edit it. */
+@media (max-width: 420px) {
+  .tools:has(> :nth-child(6)) button { width: 2.25rem; min-width: 0; padding-inline: 0 }
 }
 
 @media (pointer: coarse) {

@@ -1,5 +1,5 @@
 import test_tabs { BrowserTab, css, open_blank_tab, wait }
-import ../helpers { finish_first_level, runner_at, visit_muted }
+import ../helpers { finish_first_level, hold, runner_at, visit_muted }
 
 with test_tabs
 
@@ -92,4 +92,21 @@ test "of two fingers on the direction pad, the later wins, and then whichever st
   tab.finger_move(cross, 15.0, 74.0, finger: 3 - lifted)
   wait(400ms)
   expect runner_at(tab).0 < 100.0
+}
+
+test "the longest name and the Edit button leave the heading as tall as it is in the eight" {
+  set_time_limit(120s)
+  tab = open_phone()
+  tab.resize(360, 640)
+  hold(tab, "right", 100ms)
+  wait(1s)
+  usual_height = tab.bounding_box(css(".heading")).height
+  for label in ["All figures", "Copy The Underpass"] { tab.tap(label) }
+  tab.type("Name", "W".repeat(40))
+  tab.tap("Play")
+  expect tab.bounding_box(css(".heading")).height == usual_height
+  for target in [css(".caption"), "Edit", "How to play"] {
+    box = tab.bounding_box(target)
+    expect 0.0 <= box.x and box.x + box.width <= 360.0
+  }
 }
