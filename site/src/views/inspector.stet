@@ -85,10 +85,10 @@ pub view Verdict() {
     if workshop.flaws.is_empty() {
       <p class="sound"><Icon name={icons.check}/>"No flaws."</p>
     } else {
-      <p>"It can't be played until these are mended:"</p>
       <ul class="flaws">
         for i, flaw in workshop.flaws key i { <FlawLine flaw={flaw}/> }
       </ul>
+      <p>"A figure with a flaw is kept, but can't be played."</p>
     }
     if game.lacks_run { <p>{game.no_run_reason}</p> }
   </div>
