@@ -44,6 +44,7 @@ pub fn name_of_copy(original: Str) -> Text {
 
 // This is none if the figure has a flaw.
 pub fn Figure.playable(self) -> Level? {
+  claim (result is not none) == is_flawless(@layout)
   claim result == if is_flawless(@layout) { @layout.level(@name) } else { none }
 
   if flaws_of(@layout).is_empty() { @layout.level(@name) } else { none }
