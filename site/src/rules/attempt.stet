@@ -228,7 +228,12 @@ pub fn Attempt.tick(edit self, push: Steering) -> Happening? {
   before = @runner
   has_jumped = @move_runner(push)
   prove is_fair_tick(@beams, before, push, @runner)
-  if @meet_level() is some(happening) { return happening }
+
+  // Without these two steps, showing that the route stays fair takes a long search.
+  prove @route.is_fair(@level.beams())
+  met = @meet_level()
+  prove @route.is_fair(@level.beams())
+  if met is some(happening) { return happening }
   if has_jumped { return :jumped }
   if @runner.is_blocked() and not before.is_blocked() { :bumped } else { none }
 }
