@@ -34,6 +34,9 @@ pub var is_building = false
 var recorder = Recorder()
 var guide: Guide? = none
 
+// Whether Show me has played any of this attempt, which then isn't the player's to save.
+pub var is_helped = false
+
 pub live is_showing = @guide is not none
 pub live own_figure: Figure? = if @chosen is :own(id) { shelf.get(id) } else { none }
 pub live lacks_run = @chosen is :own(_) and @own_figure?.run is none
@@ -48,6 +51,7 @@ pub fn start(choice: Choice) {
   @chosen = choice
   @recorder = Recorder()
   @guide = none
+  @is_helped = false
   @is_building = false
   close_panel()
 }
@@ -90,7 +94,7 @@ pub fn take_focus() {
 
 pub fn press(source: Str, control: Control) {
   if @played.is_finished { return }
-  if @is_showing { restart() }
+  if @is_showing { @guide = none }
   take_focus()
   match control {
     :jump => @recorder.ask_to_jump(edit @played)
@@ -129,6 +133,7 @@ fn tick() {
 }
 
 fn advance() -> Happening? {
+  if @is_showing { @is_helped = true }
   match edit @guide {
     none => @recorder.tick(edit @played, controls.push)
     some(:inputs(inputs)) => (try inputs.pop_front()).play(edit @played)
@@ -142,7 +147,7 @@ fn advance() -> Happening? {
 fn finish() {
   // The direction pad is about to go, and so will never hear the thumb lift.
   controls.release_all()
-  if @is_showing { return }
+  if @is_helped { return }
   match @chosen {
     :given(_) => progress.save(@played)
     :own(id) => shelf.change(id, it => it.finish(@played, @recorder.run))

@@ -18,15 +18,6 @@ test "Show me plays each level to its exit, and sets no record" {
   expect tab.texts(css(".plate small")) == List<Text>.filled(8, "Not finished")
 }
 
-test "a move during Show me starts the level over, so the player can't finish its run" {
-  tab = open_game()
-  tab.press("h")
-  wait(3s)
-  expect runner_at(tab).0 > 900.0 and tab.is_visible(css(".showing"))
-  tab.press("down")
-  expect runner_at(tab) == (94.0, 48.0) and not tab.is_visible(css(".showing"))
-}
-
 test "after Show me, the player's own run counts" {
   tab = open_game()
   tab.click("Show me")

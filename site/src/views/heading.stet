@@ -23,7 +23,7 @@ pub view Heading() {
       </h1>
       <p class="caption">{caption(game.chosen, game.played.level.name)}</p>
       if game.is_showing and not game.played.is_finished {
-        <p class="showing" role="status">"Here's one way through. Move to try it yourself."</p>
+        <p class="showing" role="status">"Here's one way through. Move to take over."</p>
       }
     </hgroup>
     if not game.played.is_finished {

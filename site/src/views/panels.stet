@@ -160,6 +160,9 @@ view GameHelp() {
   <p>
     "Run and climb with the arrow keys or WASD, and hold a diagonal to turn onto a ramp. Jump with Space. Flip with F or J."
   </p>
+  <p>
+    "Stuck? Press Show me, and make any move to take over from where the runner is. An attempt that Show me helped with sets no record."
+  </p>
   <p>"At the exit, drag the scaffold to look around, or Tab to it and use the arrows, + and -."</p>
   <shortcuts.Sheet commands={commands.available}/>
 }

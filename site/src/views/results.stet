@@ -37,6 +37,9 @@ pub view Results() {
       <div><dt>"Falls"</dt><dd>{game.played.falls}</dd></div>
     </dl>
     <Onward/>
+    if game.is_helped and not game.is_showing {
+      <p class="reason">"Show me played part of this, so it sets no record."</p>
+    }
     if game.lacks_run { <p class="reason">{game.no_run_reason}</p> }
   </section>
 }

@@ -1,0 +1,212 @@
+// Taking over from Show me. Ticks count from its start.
+import test_tabs { BrowserTab, becomes_true, css, open_blank_tab, wait }
+import ./helpers { finish_first_level, hold, open_game, runner_at, visit_muted }
+import ./rules/layout { plank }
+import ./rules/link { forged }
+import ./rules/run { plank_run_of, right_for }
+
+with test_tabs
+
+const showing = css(".showing")
+const no_record = "Show me played part of this, so it sets no record."
+
+fn wait_ticks(count: Int) { wait(1s * count / 120) }
+
+// From here on each frame is one tick, and a wait ends halfway between two of them.
+fn show_for(tab: BrowserTab, ticks: Int) {
+  tab.set_frame_rate(120)
+  wait(104ms)
+  tab.click("Show me")
+  wait_ticks(ticks)
+}
+
+fn choose(tab: BrowserTab, number: Int) {
+  tab.press("l")
+  tab.click(css(".plate:nth-child({number}) .name"))
+}
+
+// The sparks and the clock, as the heading has them.
+fn score(tab: BrowserTab) -> (Text, Text) {
+  (tab.attribute(css(".sparks"), "aria-label") else "", tab.texts(css("[role=timer]"))[0])
+}
+
+fn is_flipped(tab: BrowserTab) -> Bool { tab.texts(css("h1 .near")) == ["Far"] }
+
+fn results(tab: BrowserTab) -> List<Text> { tab.texts(css(".results dd")) }
+
+// Holds right, and presses each key once the runner has come that far.
+fn run_on(tab: BrowserTab, presses: [(F64, Str)]) {
+  tab.key_down("right")
+  for (x, key) in presses {
+    expect becomes_true(5s, () => runner_at(tab).0 >= x)
+    tab.press(key)
+  }
+
+  wait(500ms)
+  tab.key_up("right")
+}
+
+test "a flip takes over, and the runner coasts to a stop" {
+  tab = open_game()
+  show_for(tab, 60)
+  expect tab.texts(showing) == ["Here's one way through. Move to take over."] and is_flipped(tab)
+  tab.press("f")
+  expect runner_at(tab) == (226.5, 48.0) and score(tab) == ("0 of 3 sparks", "0.5 s")
+  expect not is_flipped(tab) and not tab.is_visible(showing)
+  for clock in ["1.0 s", "1.5 s"] {
+    wait(500ms)
+    expect runner_at(tab) == (240.25, 48.0) and score(tab).1 == clock
+  }
+
+  // That made two flips, and it takes three more to finish.
+  run_on(tab, [(240.0, "f"), (520.0, "space"), (800.0, "f"), (1120.0, "f")])
+  expect results(tab)[1..] == ["3 of 3", "5", "0"]
+}
+
+test "taking over in the air lands the jump, and Show me's next flip never comes" {
+  tab = open_game()
+  show_for(tab, 180)
+  tab.key_down("right")
+  wait_ticks(21)
+  expect score(tab).0 == "1 of 3 sparks"
+  wait_ticks(1)
+  expect score(tab).0 == "2 of 3 sparks"
+  wait_ticks(55)
+  expect runner_at(tab).1 > 60.0
+  wait_ticks(1)
+  expect runner_at(tab) == (721.5, 60.0)
+  wait_ticks(53)
+  expect not tab.is_visible("Flip!")
+  wait_ticks(1)
+  expect runner_at(tab) == (856.0, 60.0) and tab.is_visible("Flip!")
+
+  // Show me plays from the start again, though right is still held.
+  tab.click("Show me")
+  expect runner_at(tab) == (94.0, 48.0)
+  wait_ticks(435)
+  expect_last_tick_of_first_show(tab)
+}
+
+fn expect_last_tick_of_first_show(tab: BrowserTab) {
+  expect tab.is_visible(showing)
+  wait_ticks(1)
+  expect results(tab) == ["3.6 s", "3 of 3", "3", "0"]
+  expect tab.texts(css(".results button")) == ["Your turn"] and not tab.is_visible(no_record)
+}
+
+test "a fall goes back to the rail that Show me got the runner to" {
+  tab = open_game()
+  show_for(tab, 120)
+  tab.key_down("right")
+  wait_ticks(9)
+  expect score(tab).0 == "0 of 3 sparks"
+  wait_ticks(1)
+  expect score(tab).0 == "1 of 3 sparks"
+  wait_ticks(140)
+  expect runner_at(tab).1 < -200.0
+  wait_ticks(1)
+  expect runner_at(tab) == (386.5, 48.0) and score(tab).0 == "1 of 3 sparks" and is_flipped(tab)
+  tab.key_up("right")
+  run_on(tab, [(520.0, "space"), (800.0, "f"), (1120.0, "f")])
+  expect results(tab)[1..] == ["3 of 3", "3", "1"]
+}
+
+test "the pad takes over in the last figure" {
+  set_time_limit(120s)
+  tab = open_blank_tab()
+  tab.add_touch_screen()
+  tab.resize(390, 800)
+  visit_muted(tab)
+  choose(tab, 8)
+  show_for(tab, 840)
+  tab.finger_down(css(".cross"), 15.0, 74.0)
+  expect runner_at(tab) == (1757.5, 520.0) and score(tab) == ("2 of 3 sparks", "7.0 s")
+  expect not tab.is_visible(showing)
+  wait_ticks(20)
+  expect runner_at(tab) == (1707.5, 520.0)
+}
+
+test "a link's Show me can be taken over, and Start over gives a fresh attempt" {
+  tab = open_game()
+  tab.visit("/#{forged(plank, right_for(175))}")
+  show_for(tab, 120)
+  tab.key_down("left")
+  expect runner_at(tab) == (312.5, 0.0)
+  wait_ticks(60)
+  expect runner_at(tab) == (235.0, 0.0)
+  tab.key_up("left")
+  tab.click("Start over")
+  wait(200ms)
+  expect runner_at(tab) == (30.0, 0.0) and score(tab).1 == "0.0 s"
+}
+
+test "Mute and the help don't take over, nor do keys that are pressed in the help" {
+  tab = open_game()
+  show_for(tab, 100)
+  for _ in 0..2 { tab.click("Mute") }
+  tab.click("How to play")
+  expect tab.has_text(css(".help"), "make any move to take over from where the runner is")
+  for key in ["down", "f", "space"] { tab.press(key) }
+  wait(1s)
+  tab.click("Close")
+  wait_ticks(335)
+  expect_last_tick_of_first_show(tab)
+}
+
+test "each move takes over, and leaves the runner, the sparks and the clock as they were" {
+  tab = open_game()
+  key = each("left", "right", "up", "down", "space", "f")
+  show_for(tab, 190)
+  before = (runner_at(tab), score(tab), tab.attribute(css(".stage"), "viewBox"))
+  tab.key_down(key)
+  expect (runner_at(tab), score(tab), tab.attribute(css(".stage"), "viewBox")) == before
+  expect not tab.is_visible(showing) and is_flipped(tab) == (key != "f")
+}
+
+test "a jump that takes over is made at once, at the runner's speed" {
+  tab = open_game()
+  show_for(tab, 60)
+  tab.press("space")
+  wait_ticks(1)
+  expect runner_at(tab).0 > 228.0 and runner_at(tab).1 > 50.0
+}
+
+test "the results cover the whole way from the start, but set no record" {
+  tab = open_game()
+  show_for(tab, 300)
+  run_on(tab, [(1120.0, "f")])
+  expect tab.texts(css(".results h2, .results .leaps"))
+    == ["52 m on paper. 87 m in space.", "1 leap through depth"]
+  expect results(tab) == ["3.6 s", "3 of 3", "3", "0"] and tab.is_visible(no_record)
+  expect tab.texts(css(".results button")) == ["Run it again", "Next figure"]
+  expect tab.stored(:local, "progress") is none
+
+  tab.set_frame_rate(20)
+  wait(1500ms)
+  tab.click("Run it again")
+  finish_first_level(tab)
+  expect tab.is_visible("Best") and not tab.is_visible(no_record)
+}
+
+test "finishing a friend's run, even sooner than they did, leaves my figure as it was" {
+  tab = open_game()
+  address = "/#{forged(plank, plank_run_of(240))}"
+  tab.visit(address)
+  show_for(tab, each(10, 239))
+  tab.set_frame_rate(10)
+  hold(tab, "right", 3200ms)
+  expect tab.is_visible(no_record) and not tab.is_visible("Best")
+  tab.click("Share")
+  expect tab.value("Link").ends_with(address)
+  tab.click("Close")
+  tab.press("l")
+  expect tab.texts(css(".mine small")) == ["Not finished"]
+}
+
+test "a move before Show me's first tick leaves the whole attempt mine" {
+  tab = open_game()
+  tab.press("h")
+  tab.press("down")
+  finish_first_level(tab)
+  expect tab.is_visible("Best") and not tab.is_visible(no_record)
+}
