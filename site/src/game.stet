@@ -94,7 +94,11 @@ pub fn take_focus() {
 
 pub fn press(source: Str, control: Control) {
   if @played.is_finished { return }
-  if @is_showing { @guide = none }
+  if @is_showing {
+    @guide = none
+    @played.hand_over()
+  }
+
   take_focus()
   match control {
     :jump => @recorder.ask_to_jump(edit @played)

@@ -210,3 +210,35 @@ test "a move before Show me's first tick leaves the whole attempt mine" {
   finish_first_level(tab)
   expect tab.is_visible("Best") and not tab.is_visible(no_record)
 }
+
+test "a fall goes back to a rail that I got to after taking over" {
+  tab = open_game()
+  show_for(tab, 180)
+  hold(tab, "right", 700ms)
+  hold(tab, "left", 600ms)
+  expect runner_at(tab).1 < 60.0
+  wait(1s)
+  expect runner_at(tab) == (721.5, 60.0)
+}
+
+// The runner's place on tick 480, after taking over in a rush up figure 2's last ramp. Show me
+// presses Jump for tick 418, and that waits for the ramp's end.
+fn after_rush(tab: BrowserTab, taken_at: Int, jumps: Bool) -> (F64, F64) {
+  show_for(tab, taken_at)
+  tab.key_down("right")
+  if jumps { tab.press("space") }
+  wait_ticks(480 - taken_at)
+  tab.key_up("right")
+  runner_at(tab)
+}
+
+test "a jump that Show me pressed in a rush isn't made after taking over, unless I press it too" {
+  set_time_limit(120s)
+  tab = open_game()
+  choose(tab, 2)
+  show_for(tab, 480)
+  shown = runner_at(tab)
+  unjumped = after_rush(tab, 417, false)
+  expect unjumped.1 < shown.1 - 30.0
+  expect after_rush(tab, 420, false) == unjumped and after_rush(tab, 420, true) == shown
+}

@@ -1,7 +1,7 @@
 // One attempt at a level, from its start to its exit.
 import ./footing { Footing }
 import ./level { Level }
-import ./runner { Runner, is_fair_tick }
+import ./runner { Runner, is_fair_move, is_fair_tick }
 import ./space { Beam, Point, Reading, are_regular, units_per_pixel }
 import ./steering { Steering }
 import ./trail { Trail, lands_at_another_depth }
@@ -129,6 +129,28 @@ pub fn Attempt.ask_to_jump(edit self) {
   claim @runner.stance == old @runner.stance
 
   if @resting_ticks == 0 { @runner.ask_to_jump() }
+}
+
+// Readies the attempt for a player who takes over from Show me. A jump can wait for a landing or
+// for the end of a rush, and one that's still waiting isn't theirs.
+pub fn Attempt.hand_over(edit self) {
+  claim identical(self, Attempt { ..old self, runner: @runner })
+  claim @runner == Runner { ..old @runner, jump_wanted_ticks: 0 }
+
+  @runner.jump_wanted_ticks = 0
+}
+
+// The tick after that goes on from the same place and speed, and has no jump in it.
+pub proof fn no_jump_is_inherited(before: Attempt, push: Steering, after: Runner) {
+  spec handed = handed_over(before)
+  claim if is_fair_tick(handed.beams, handed.runner, push, after) {
+    is_fair_move(before.beams, before.runner.stance, push, after.stance)
+  }
+}
+
+fn handed_over(take attempt: Attempt) -> Attempt {
+  attempt.hand_over()
+  attempt
 }
 
 pub spec fn drops_out(beams: [Beam], before: Runner, push: Steering) -> Bool {
