@@ -16,9 +16,6 @@ const tick_ms = 1000.0 / F64(ticks_per_second)
 // A hidden tab gets no frames, and shouldn't make up for them when it's shown again.
 const longest_frame_ms = 100.0
 
-pub const no_run_reason =
-  "Show me and Share need a run. Reach the door with every spark, in two minutes or less."
-
 pub type Panel = levels | help | share
 
 // One of the eight, by its index, or one of the player's own, by its id on the shelf.
@@ -40,6 +37,12 @@ pub var is_helped = false
 pub live is_showing = @guide is not none
 pub live own_figure: Figure? = if @chosen is :own(id) { shelf.get(id) } else { none }
 pub live lacks_run = @chosen is :own(_) and @own_figure?.run is none
+
+pub live no_run_reason = if @own_figure is some(mine) and mine.layout.sparks.is_empty() {
+  "Show me and Share need a run. Reach the door in two minutes or less."
+} else {
+  "Show me and Share need a run. Reach the door with every spark, in two minutes or less."
+}
 
 // A figure with a flaw opens in the workshop instead.
 pub fn start(choice: Choice) {
@@ -68,7 +71,7 @@ pub fn start_afresh() { start(:given(progress.first_unfinished())) }
 pub fn restart() { start(@chosen) }
 
 pub fn show_solution() {
-  if @lacks_run { return toasts.show(no_run_reason) }
+  if @lacks_run { return toasts.show(@no_run_reason) }
   restart()
   @guide = if @own_figure?.run is some(kept) {
     :inputs(Deque.of(kept.inputs()))

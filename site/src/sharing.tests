@@ -32,12 +32,14 @@ fn my_figures(tab: BrowserTab) -> List<Text> {
   lines
 }
 
+// All but the best time, which a friend doesn't have.
 fn shown_results(tab: BrowserTab) -> List<Text> {
   expect becomes_true(10s, () => tab.is_visible(css(".results")))
   [time, ..] = tab.texts(css(".results dd")) else panic("no time")
+  counts = if tab.is_visible("Sparks") { 3 } else { 2 }
   tab.texts(css(".results h2, .results .leaps"))
     + [time]
-    + tab.texts(css(".results dd")).reversed()[..3]
+    + tab.texts(css(".results dd")).reversed()[..counts]
 }
 
 test "Plank's link starts it in a fresh browser, with its Show me but no record, and only once" {

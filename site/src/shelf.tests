@@ -34,6 +34,7 @@ test "Show me says why it's unavailable, until a run has been made" {
   expect tab.is_disabled("Show me")
   tab.press("h")
   expect tab.has_text(css(".toast"), "need a run") and not tab.is_visible(css(".showing"))
+  expect tab.has_text(css(".toast"), "with every spark")
   finish_first_level(tab)
   results = tab.texts(css(".results h2")) + tab.texts(css(".results dd"))
   tab.click("Show me")

@@ -25,9 +25,11 @@ fn choose(tab: BrowserTab, number: Int) {
   tab.click(css(".plate:nth-child({number}) .name"))
 }
 
+fn clock(tab: BrowserTab) -> Text { tab.texts(css("[role=timer]"))[0] }
+
 // The sparks and the clock, as the heading has them.
 fn score(tab: BrowserTab) -> (Text, Text) {
-  (tab.attribute(css(".sparks"), "aria-label") else "", tab.texts(css("[role=timer]"))[0])
+  (tab.attribute(css(".sparks"), "aria-label") else "", clock(tab))
 }
 
 fn is_flipped(tab: BrowserTab) -> Bool { tab.texts(css("h1 .near")) == ["Far"] }
@@ -53,9 +55,9 @@ test "a flip takes over, and the runner coasts to a stop" {
   tab.press("f")
   expect runner_at(tab) == (226.5, 48.0) and score(tab) == ("0 of 3 sparks", "0.5 s")
   expect not is_flipped(tab) and not tab.is_visible(showing)
-  for clock in ["1.0 s", "1.5 s"] {
+  for time in ["1.0 s", "1.5 s"] {
     wait(500ms)
-    expect runner_at(tab) == (240.25, 48.0) and score(tab).1 == clock
+    expect runner_at(tab) == (240.25, 48.0) and clock(tab) == time
   }
 
   // That made two flips, and it takes three more to finish.
@@ -137,7 +139,7 @@ test "a link's Show me can be taken over, and Start over gives a fresh attempt" 
   tab.key_up("left")
   tab.click("Start over")
   wait(200ms)
-  expect runner_at(tab) == (30.0, 0.0) and score(tab).1 == "0.0 s"
+  expect runner_at(tab) == (30.0, 0.0) and clock(tab) == "0.0 s"
 }
 
 test "Mute and the help don't take over, nor do keys that are pressed in the help" {

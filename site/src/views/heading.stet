@@ -67,11 +67,13 @@ view OrderIcon(order: Order) {
 }
 
 pub view Sparks(found: Int, total: Int) {
-  <span class="sparks" role="img" aria-label="{found} of {total} sparks">
-    for i in 0..total {
-      <span class.lit={i < found}><Icon name={icons.sparkle}/></span>
-    }
-  </span>
+  if total > 0 {
+    <span class="sparks" role="img" aria-label="{found} of {total} sparks">
+      for i in 0..total {
+        <span class.lit={i < found}><Icon name={icons.sparkle}/></span>
+      }
+    </span>
+  }
 }
 
 pub view KeyLegend() {

@@ -1,5 +1,5 @@
 import test_tabs { becomes_true, css, wait }
-import ../helpers { finish_first_level, hold, open_game, runner_at }
+import ../helpers { build_plank, finish_first_level, hold, open_game, runner_at }
 
 with test_tabs
 
@@ -95,4 +95,24 @@ test "no button of the results can be pressed until the scaffold has begun to tu
   expect labels != [] and labels.all(label => tab.is_disabled(label))
   wait(600ms)
   expect labels.all(label => tab.is_enabled(label))
+}
+
+test "a figure with no sparks says nothing of them in its heading, its results or its entry" {
+  tab = open_game()
+  expect tab.count(css(".heading .sparks")) == 1
+  finish_first_level(tab)
+  expect tab.texts(css(".results dt")) == ["Time", "Best", "Sparks", "Flips", "Falls"]
+  expect tab.is_visible("3 of 3")
+
+  build_plank(tab)
+  tab.click("Play")
+  expect tab.count(css(".heading .sparks")) == 0 and tab.texts(css("[role=timer]")) == ["0.0 s"]
+  expect tab.attribute("Show me", "data-tip")
+    == "Show me and Share need a run. Reach the door in two minutes or less."
+  hold(tab, "right", 2s)
+  expect tab.texts(css(".results dt")) == ["Time", "Best", "Flips", "Falls"]
+  expect tab.texts(css(".results dd")) == ["1.5 s", "1.5 s", "0", "0"]
+  tab.press("l")
+  expect tab.texts(css(".mine small")) == ["Best 1.5 s"] and tab.count(css(".mine .sparks")) == 0
+  expect tab.count(css(".plate .sparks")) == 1
 }

@@ -8,6 +8,7 @@ import ./words { time_text }
 
 pub view Results() {
   live route = game.played.route
+  live spark_count = game.played.level.sparks.size
   live record = if game.chosen is :given(_) {
     progress.best_at(game.played.level)
   } else {
@@ -30,9 +31,9 @@ pub view Results() {
       if @record is some(best) {
         <div><dt>"Best"</dt><dd>{time_text(best.ticks)}</dd></div>
       }
-      <div>
-        <dt>"Sparks"</dt><dd>"{game.played.sparks_found()} of {game.played.level.sparks.size}"</dd>
-      </div>
+      if @spark_count > 0 {
+        <div><dt>"Sparks"</dt><dd>"{game.played.sparks_found()} of {@spark_count}"</dd></div>
+      }
       <div><dt>"Flips"</dt><dd>{game.played.flips}</dd></div>
       <div><dt>"Falls"</dt><dd>{game.played.falls}</dd></div>
     </dl>
