@@ -244,3 +244,21 @@ test "a jump that Show me pressed in a rush isn't made after taking over, unless
   expect unjumped.1 < shown.1 - 30.0
   expect after_rush(tab, 420, false) == unjumped and after_rush(tab, 420, true) == shown
 }
+
+test "the longest run can be taken over near its end, and go on past two minutes" {
+  set_time_limit(120s)
+  tab = open_game()
+  tab.set_frame_rate(10)
+  tab.visit("/#{forged(plank, plank_run_of(14_400))}")
+  wait(150ms)
+  tab.press("h")
+  wait(119s + 500ms)
+  before = runner_at(tab)
+  tab.key_down("down")
+  expect before.0 > 250.0 and runner_at(tab) == before and clock(tab) == "119.5 s"
+  wait(1s)
+  tab.key_up("down")
+  hold(tab, "right", 2s)
+  expect tab.texts(css(".results h2")) == ["20 m on paper. 20 m in space."]
+  expect results(tab) == ["121.0 s", "0", "0"] and tab.is_visible(no_record)
+}
