@@ -37,3 +37,41 @@ I read all of the code and its claims, and drove the built page in Chromium by k
 - **About 5,000 random keys, clicks and drags,** with keys pressed in mid-drag.
 
 Not tried: real phones, other browsers, screen readers, and how it sounds.
+
+## 2027-01-08, a second review, at f00224f
+
+Three more bugs. The first changes a figure that the player only meant to look at, and the others are in what's shown. I found no panic or wrong result. The code is the same as in the review above, so its bugs are still open.
+
+### Bugs, worst first
+
+1. **In the workshop, a tap right on a spark, the runner or the door can move another part there, which takes away the run and the record.**
+   - Input: on a touch screen of 390 by 800, copy figure 1, finish it with all three sparks, and press Edit. Tap the door, and then tap the very middle of the spark at (430, 72).
+   - Right: the spark is selected, and nothing changes. README.md says "A click or a tap selects a part", and the tap is on the spark, about 15 screen pixels from the middle of the nearest gold dot.
+   - Seen: the door jumps from (1204, 108) to (384, 48), the figure has a flaw, and its run and its record are gone. After a reload, Undo can't bring them back.
+   - It's the usual result on that screen. With the start or the door selected, 7 of 8 taps on another part moved it, in fresh copies of figures 1 and 7. A mouse can do it too: at 1280 by 720, in a copy of figure 7 with the door selected, a click on the runner moves the door to (0, 0).
+2. **The reveal can cut off part of the route, and can't be zoomed out to show it.**
+   - Input: at 1280 by 720, build one cube at (0, 0). Give its start Up 1 and Back 1, and its door Across 1, Up 1 and Back 1. Play, jump on the spot, land, and hold right.
+   - Right: the jump is in the picture. README.md says "The reveal draws the whole route".
+   - Seen: the route runs off the top of the window, by 5 to 42 pixels, through the whole of the scaffold's sway. The wheel doesn't zoom out. With the block 2 or 3 wide, it's cut off for part of the sway.
+   - In the eight it's slight. At 390 by 800, Show me's route in figure 5 swings 13 pixels past the right edge.
+3. **A post that blocks can be black in both readings too,** like the ramp in the first review's bug 1. README.md names only ramps.
+   - Input: build Plank, and give its door Back 1. Add one cube at (486, -100) in layer 0. The workshop says "No flaws." Play, and hold right.
+   - Right: the cube's post at x = 486 crosses the runner's ramp in front, so it's red, and blue after a flip. The help says that red beams are the ones that block.
+   - Seen: the runner stops at (480, 0) and gets "Flip!", but the post is black. A flip lets them by, and it's still black.
+
+### For the owner to decide
+
+- **Should Shift+X make a block narrower on an Arabic or a Thai keyboard?** X widens it, but Shift+X does nothing. In Thai that key types ")", which README.md leaves out. In Arabic it types the vowel mark sukun, which README.md seems to include. Russian, Greek and Hindi work, and the panel has a button for it.
+
+### What I tried
+
+I read all of the code and its claims, and drove the built page in Chromium by key, mouse and touch. These all held:
+
+- **Random play in nine random figures of three blocks,** in which no flip moved a line, the runner or the camera, and two flips restored the red beams. Four of them ended in a run. Each one's link, in a fresh browser, gave a Show me with the same time, distances, leaps, sparks, flips and falls.
+- **A workshop tab that was frozen, or left and reached again by Back,** while another tab changed the figure and made a run. It caught up, and a new name kept the record.
+- **Opening a link and finishing it with storage full or blocked.** It plays, and the page says that it couldn't save.
+- **Keys where they shouldn't edit the figure:** in the list of parts, the help, the question before a deletion and "All figures" after one. Also the wheel over a number, and the game's keys after a bad link's OK.
+- **The reveal of all eight through a whole sway,** at 1280 by 720 and 390 by 800, apart from bug 2. Also the results on four phone screens, upright and sideways, and the system's dark mode.
+- **Over 20 minutes on the clock in one attempt,** on a block that's 60 deep, with no slowdown.
+
+Not tried: real phones, other browsers, screen readers, and how it sounds.
