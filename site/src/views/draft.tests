@@ -1,5 +1,7 @@
-import test_tabs { BrowserTab, css, open_blank_tab }
-import ../helpers { build_plank, numbers_in, enter, open_game, parts_listed, visit_muted }
+import test_tabs { BrowserTab, css, open_blank_tab, wait }
+import ../helpers {
+  build_plank, enter, finish_first_level, numbers_in, open_game, parts_listed, visit_muted,
+}
 
 with test_tabs
 
@@ -174,4 +176,41 @@ test "Plank can be built by touch alone, on a screen of 390 by 800" {
 
   tab.tap("Play")
   expect tab.is_visible("Jump")
+}
+
+fn tap_at(tab: BrowserTab, place: (Int, Int)) {
+  tab.finger_down(drawing, F64(place.0), F64(-place.1))
+  tab.finger_up()
+}
+
+test "with the door selected, a tap on a spark or the runner selects it, and keeps my run" {
+  set_time_limit(120s)
+  (place, part) = each(((430, 72), "Spark 1 at (430, 72)"), ((94, 66), "Start at (94, 48)"))
+  tab = open_phone()
+  for label in ["All figures", "Copy The Underpass", "Play"] { tab.tap(label) }
+  finish_first_level(tab)
+  wait(1600ms)
+  tab.tap(css(".results button", text: "Edit"))
+  parts = parts_listed(tab)
+  door = (1204, 134)
+  tap_at(tab, door)
+  expect selected_part(tab) == "Door at (1204, 108)"
+  tap_at(tab, place)
+  expect selected_part(tab) == part and parts_listed(tab) == parts and tab.is_enabled("Share")
+  tab.tap("All figures")
+  expect tab.has_text(css(".mine small"), "3.6 s")
+  tab.tap("Close")
+
+  tap_at(tab, door)
+  tap_at(tab, (384, 48))
+  expect selected_part(tab) == "Door at (384, 48)"
+}
+
+test "with the door of a wide figure selected, a click on the runner selects the start" {
+  set_time_limit(120s)
+  tab = open_game()
+  tab.resize(1280, 720)
+  for label in ["All figures", "Copy Falling Upstairs", "Place door"] { tab.click(label) }
+  click_at(tab, (30, 18))
+  expect selected_part(tab) == "Start at (30, 0)" and parts_listed(tab).has("Door at (2984, 248)")
 }
