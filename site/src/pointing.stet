@@ -1,7 +1,6 @@
 // What a mouse or a finger does to the parts on the workshop's drawing.
-import ./drawing/parts { foot_of }
-import ./drawing/pen { Spot, spot_of }
-import ./drawing/picking { Handle, corners_nearest, covers, dragged, handles_of, parts_under }
+import ./drawing/pen { Spot }
+import ./drawing/picking { Handle, covers, dragged, handles_of, parts_under, tapped }
 import ./rules/changes { Change, Part, changed }
 import ./rules/layout { Layout }
 import ./workshop
@@ -82,24 +81,13 @@ pub fn let_go() { @grip = none }
 pub fn tap(spot: Spot, slack: F64) {
   is_on_handle = @grip?.handle is not none
   let_go()
-  if is_on_handle or move_to_dot(spot, slack) { return }
+  if is_on_handle { return }
   under = parts_under(workshop.built, workshop.reading, spot, slack)
-  goes_on = under == @last_tapped or under.first() == workshop.selected
-  workshop.pick(next_after(under, if goes_on { workshop.selected } else { none }))
-  @last_tapped = under
-}
-
-// While the start or the door is selected, a dot shows each place where it could go.
-fn move_to_dot(spot: Spot, slack: F64) -> Bool {
-  :fixture(fixture) = workshop.selected else return false
-  own = workshop.built.corner_of(fixture)
-  next = next_after(corners_nearest(workshop.built, fixture, spot), own) else return false
-  is_on_dot = spot_of(foot_of(workshop.built, fixture, next)).distance(spot) <= slack
-  is_on_dot and next != own and workshop.change(:put(fixture, next))
-}
-
-// After the last item, or one that isn't among them, comes the first.
-pub fn next_after<T: Copy + Equal>(items: [T], item: T?) -> T? {
-  position = items.find_where(it => it == item) else return items.first()
-  items[(position + 1) % items.size]
+  match tapped(workshop.built, workshop.selected, under, under == @last_tapped, spot, slack) {
+    :put(fixture, at) => workshop.change(:put(fixture, at))
+    :select(part) => {
+      workshop.pick(part)
+      @last_tapped = under
+    }
+  }
 }

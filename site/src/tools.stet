@@ -3,8 +3,8 @@ import extra/gestures
 import widgets/shortcuts { Command, Keys, Listener }
 import ./commands { in_latin }
 import ./drawing/camera { Frame }
+import ./drawing/picking { next_after }
 import ./game
-import ./pointing { next_after }
 import ./rules/changes { parts_of }
 import ./rules/measures { Measure }
 import ./sharing

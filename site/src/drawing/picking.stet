@@ -1,4 +1,4 @@
-// What a pointer on the workshop's drawing is over, and what dragging that would change.
+// What a pointer on the workshop's drawing is over, and what a tap or a drag would do.
 // `slack` is how far off the pointer may be, in the page's pixels.
 import ../rules/block { Block, side, slant_x, slant_y }
 import ../rules/changes { Change, Part, parts_of }
@@ -62,6 +62,55 @@ pub fn corners_nearest(built: Layout, fixture: Fixture, spot: Spot) -> List<Corn
   }
 
   found.sorted_by(at => built.point_at(at).depth)
+}
+
+pub type Tap = select(Part?) | put(Fixture, Corner)
+
+// `under` has the parts under the tap, and `is_repeat` says that they were under the last one too.
+pub fn tapped(
+  built: Layout,
+  selected: Part?,
+  under: [Part],
+  is_repeat: Bool,
+  spot: Spot,
+  slack: F64,
+) -> Tap {
+  // A tap moves only what's selected, and never if it's on a spark or the other fixture.
+  claim if result is :put(fixture, _) {
+    selected == Part.fixture(fixture)
+      and every part in parts_of(built) { part == selected or not is_drawn_at(built, part, spot) }
+  }
+
+  if selected is :fixture(fixture) and dot_under(built, fixture, spot, slack) is some(at) {
+    return :put(fixture, at)
+  }
+
+  :select(next_after(under, if is_repeat or under.first() == selected { selected } else { none }))
+}
+
+// While the start or the door is selected, a dot shows each place where it could go.
+fn dot_under(built: Layout, fixture: Fixture, spot: Spot, slack: F64) -> Corner? {
+  own = built.corner_of(fixture)
+  next = try next_after(corners_nearest(built, fixture, spot), own)
+  is_on_dot = spot_of(foot_of(built, fixture, next)).distance(spot) <= slack
+  if is_on_dot and next != own { next } else { none }
+}
+
+// Whether a spot is right on the runner's glow, the door or a spark, as the stage draws them.
+fn is_drawn_at(built: Layout, part: Part, spot: Spot) -> Bool {
+  if part is :block(_) { return false }
+  foot = spot_of(points_of(built, part)[0])
+  match part {
+    :fixture(:start) => foot.moved(0.0, -24.0).distance(spot) <= 30.0
+    :fixture(:door) => (spot.x - foot.x).abs() <= 22.0 and -2.0 <= foot.y - spot.y <= 60.0
+    else => foot.distance(spot) <= 16.0
+  }
+}
+
+// After the last item, or one that isn't among them, comes the first.
+pub fn next_after<T: Copy + Equal>(items: [T], item: T?) -> T? {
+  position = items.find_where(it => it == item) else return items.first()
+  items[(position + 1) % items.size]
 }
 
 // A knob that resizes a block. It stands off from `root`, and `unit` is a cube farther out.

@@ -1,3 +1,4 @@
+import random
 import ../rules/layout { plank, plank_block }
 
 fn at_page(x: Int, y: Int) -> Spot { spot_of(Point.from_pixels(x, y)) }
@@ -51,5 +52,82 @@ test "each handle adds a cube for each cube's length that it's dragged" {
     (deep, at_page(64, 48), Block { ..plank_block, deep: 2 }),
   ] {
     expect dragged(plank, :block(0), handle, at_page(0, 0), to, 8.0) == :set_block(0, cubes)
+  }
+}
+
+// Three blocks that overlap on the page, so that their dots fall on and around the other parts.
+fn jumble(edit rng: random.Rng) -> Layout {
+  blocks = List.filled_by(3, layer => Block { x: rng.below(200), y: rng.below(200), layer })
+  Layout {
+    blocks,
+    start: Corner { block: 0, up: rng.below(2), back: rng.below(2) },
+    door: Corner { block: 1, across: rng.below(2), up: rng.below(2), back: rng.below(2) },
+    sparks: List.filled_by(3, _ => Place { x: rng.below(400), y: rng.below(400) }),
+  }
+}
+
+// From a mouse at the closest zoom to a finger on a wide figure.
+const slacks: List<F64> = [1.5, 12.0, 40.0, 160.0]
+
+fn tap_at(built: Layout, fixture: Fixture, is_repeat: Bool, spot: Spot, slack: F64) -> Tap {
+  under = parts_under(built, :from_above, spot, slack)
+  tapped(built, Part.fixture(fixture), under, is_repeat, spot, slack)
+}
+
+fn small_parts(built: Layout) -> List<Part> { parts_of(built).filter(it => it is not :block(_)) }
+
+// The middle and the tips of what's drawn, from the part's own place, with y running up.
+fn tips_of(part: Part) -> List<(F64, F64)> {
+  match part {
+    :fixture(:start) => [(0.0, 18.0), (-5.0, 2.0), (5.0, 2.0), (0.0, 46.0), (-12.0, 22.0)]
+    :fixture(:door) => [(0.0, 29.0), (-20.0, 0.0), (20.0, 0.0), (0.0, 58.0), (20.0, 38.0)]
+    else => [(0.0, 0.0), (-14.0, 0.0), (14.0, 0.0), (0.0, 14.0), (0.0, -14.0)]
+  }
+}
+
+test "a tap anywhere on a spark or the other fixture selects it, whatever dots are there" (
+  seed: u32,
+  fixture: Fixture,
+  is_repeat: Bool,
+) {
+  var rng = random.new(seed)
+  built = jumble(edit rng)
+  others = small_parts(built).filter(it => it != :fixture(fixture))
+  for part in others {
+    for (x, y) in tips_of(part) {
+      spot = spot_of(points_of(built, part)[0]).moved(x, -y)
+      overlapping = others.filter(it => middle_of(built, it).distance(spot) <= 41.0)
+      for slack in slacks {
+        tap = tap_at(built, fixture, is_repeat, spot, slack)
+        expect overlapping.any(it => tap == :select(it))
+      }
+    }
+  }
+}
+
+test "a tap beside the parts goes to the nearest of them, or of the dots" (
+  seed: u32,
+  fixture: Fixture,
+  is_repeat: Bool,
+) {
+  var rng = random.new(seed)
+  built = jumble(edit rng)
+  for _ in 0..40 {
+    spot = at_page(rng.below(440), rng.below(440))
+    if small_parts(built).any(it => middle_of(built, it).distance(spot) <= 41.0) { continue }
+    dots = built.corners_for(fixture)
+      .map(at => (spot_of(foot_of(built, fixture, at)).distance(spot), Tap.put(fixture, at)))
+
+    parts = small_parts(built)
+      .filter(it => it != :fixture(fixture))
+      .map(it => (middle_of(built, it).distance(spot), Tap.select(it)))
+
+    [(gap, wanted), (next_gap, _), ..] =
+      (dots + parts).sorted_by(it => whole(it.0 * 100.0)) else panic("too few")
+    is_own_dot = wanted is :put(_, at) and at == built.corner_of(fixture)
+    if is_own_dot or next_gap - gap < 1.0 { continue }
+    for slack in slacks.filter(it => it >= gap) {
+      expect tap_at(built, fixture, is_repeat, spot, slack) == wanted
+    }
   }
 }
