@@ -81,14 +81,33 @@ pub fn tapped(
       and every part in parts_of(built) { part == selected or not is_drawn_at(built, part, spot) }
   }
 
-  if selected is :fixture(fixture) and dot_under(built, fixture, spot, slack) is some(at) {
-    return :put(fixture, at)
+  if selected is :fixture(fixture) and tapped_with(built, fixture, spot, slack) is some(tap) {
+    return tap
   }
 
   :select(next_after(under, if is_repeat or under.first() == selected { selected } else { none }))
 }
 
-// While the start or the door is selected, a dot shows each place where it could go.
+// While the start or the door is selected, a dot shows each place where it could go. A tap that's
+// right on another part is for that, and a near miss is for whichever is nearer.
+fn tapped_with(built: Layout, fixture: Fixture, spot: Spot, slack: F64) -> Tap? {
+  own = Part.fixture(fixture)
+  others = parts_of(built)
+    .filter(it => it != own and it is not :block(_))
+    .sorted_by(it => whole(middle_of(built, it).distance(spot)))
+  if others.first_where(it => is_drawn_at(built, it, spot)) is some(part) { return :select(part) }
+
+  near = others.first_where(it => covers(built, it, spot, slack))
+  at = dot_under(built, fixture, spot, slack) else return Tap.select(try near)
+  gap = spot_of(foot_of(built, fixture, at)).distance(spot)
+  if near is some(part) and middle_of(built, part).distance(spot) <= gap { return :select(part) }
+
+  // Tapping the selected one again shouldn't send it to a dot that it happens to stand near.
+  if is_drawn_at(built, own, spot) and middle_of(built, own).distance(spot) < gap { return none }
+  :put(fixture, at)
+}
+
+// The corner that a tap on a dot would send the fixture to, if that's not where it is.
 fn dot_under(built: Layout, fixture: Fixture, spot: Spot, slack: F64) -> Corner? {
   own = built.corner_of(fixture)
   next = try next_after(corners_nearest(built, fixture, spot), own)

@@ -131,3 +131,10 @@ test "a tap beside the parts goes to the nearest of them, or of the dots" (
     }
   }
 }
+
+test "a second tap on the door leaves it be, and one on a dot moves it, even in its own place" {
+  (x, y) = each((480, 0), (495, 50))
+  built = Layout { ..plank, blocks: [plank_block, Block { x, y, layer: 4 }] }
+  expect tap_at(built, :door, true, at_page(485, 34), 80.0) is :select(_)
+  expect tap_at(built, :door, true, at_page(x, y), 80.0) == :put(:door, Corner { block: 1 })
+}
