@@ -1,5 +1,5 @@
 import test_tabs { BrowserTab, css, wait }
-import ./helpers { hold, lines_of, open_game, runner_at }
+import ./helpers { build_plank, enter, hold, lines_of, open_game, runner_at }
 
 with test_tabs
 
@@ -31,6 +31,48 @@ test "a red post blocks the runner, and after a flip it's blue and lets them by"
   wait(500ms)
   expect runner_at(tab).0.is_near(298.0, 5.0) and not tab.is_visible("Flip!")
   expect has_beam(tab, first_post, "behind")
+}
+
+// Plays Plank, with some of a fixture's numbers changed and one more cube.
+fn play_plank_with(fixture: Str, numbers: [(Str, Int)], cube: [Int]) -> BrowserTab {
+  tab = open_game()
+  build_plank(tab)
+  tab.click("Place {fixture}")
+  for (label, value) in numbers { enter(tab, label, "{value}") }
+  tab.click("Add block")
+  for i, label in ["X", "Y", "Layer"] { enter(tab, label, "{cube[i]}") }
+  tab.click("Play")
+  tab
+}
+
+test "a ramp that blocks my rail is red as I come to it, and blue after a flip" {
+  tab = play_plank_with("start", [("Across", 2), ("Up", 1)], [40, 140, -1])
+  ramp = "200 -140 L 264 -188"
+  expect runner_at(tab) == (350.0, 160.0)
+  tab.key_down("left")
+  for _ in 0..10 {
+    expect has_beam(tab, ramp, "in_front")
+    wait(100ms)
+  }
+
+  expect runner_at(tab) == (238.67, 160.0)
+  lines = drawn_beams(tab).map(it => it.0).sorted()
+  tab.press("f")
+  expect has_beam(tab, ramp, "behind") and drawn_beams(tab).map(it => it.0).sorted() == lines
+}
+
+test "a post that stops me as I turn onto a ramp is red, and blue after a flip" {
+  tab = play_plank_with("door", [("Back", 1)], [486, -100, 0])
+  post = "486 100 L 486 -60"
+  tab.key_down("right")
+  wait(1400ms)
+  expect runner_at(tab).0 < 480.0 and has_beam(tab, post, "in_front")
+  wait(1s)
+  expect runner_at(tab) == (480.0, 0.0) and has_beam(tab, post, "in_front")
+  tab.press("f")
+  expect has_beam(tab, post, "behind")
+  wait(1s)
+  expect tab.is_visible(css(".results"))
 }
 
 test "a flip moves no line, nor the runner, nor the camera, and a second one undoes it" {
