@@ -56,6 +56,9 @@ test "a ramp that blocks my rail is red as I come to it, and blue after a flip" 
   }
 
   expect runner_at(tab) == (238.67, 160.0)
+
+  // The cube's back rail crosses only a ramp that I'm not on.
+  expect has_beam(tab, "104 -188 L 264 -188", "level")
   lines = drawn_beams(tab).map(it => it.0).sorted()
   tab.press("f")
   expect has_beam(tab, ramp, "behind") and drawn_beams(tab).map(it => it.0).sorted() == lines

@@ -1,6 +1,8 @@
 // The scaffold is painted a sheet at a time, from far to near. A sheet has the beams at one depth.
-import ../rules/crossing { Crossing, find_crossing }
-import ../rules/space { Beam }
+import ../rules/crossing { Crossing, clearance, find_crossing }
+import ../rules/footing { Footing }
+import ../rules/runner { Stance }
+import ../rules/space { Axis, Beam, Point }
 import ./pen { path_through, spot_of }
 
 const gap_reach = 300
@@ -18,12 +20,47 @@ pub fn stack(beams: [Beam]) -> List<Sheet> {
   sheets.values().sorted_by(sheet => -(sheet.nearest + sheet.farthest))
 }
 
-// Where a sheet is, as the runner sees it. This sets its color.
+// Where a sheet is, as the runner sees it. This sets its color, apart from its crossers'.
 pub type Tone = in_front | level | behind
 
 pub fn Sheet.tone(self, runner_depth: Int) -> Tone {
   if @farthest < runner_depth { return :in_front }
   if @nearest > runner_depth { :behind } else { :level }
+}
+
+// The nearer end of the runner's beam, and the way that the beam runs.
+pub data Junction { corner: Point, axis: Axis }
+
+pub fn junction_near(runner: Stance) -> Junction? {
+  :on_beam(Footing { beam, step, .. }) = runner else return none
+  corner = if 2 * step < beam.axis.steps { beam.start } else { beam.end() }
+  Junction { corner, axis: beam.axis }
+}
+
+// A ramp has many depths, so a beam that reaches the corner's depth can still be in front at a
+// crossing, or behind. It takes its color from the crossing if that's on the runner's beam, on the
+// next one straight on, or close enough to the corner to stop them as they turn.
+pub fn Junction.crossers(self, scaffold: [Beam]) -> Map<Beam, Tone> {
+  level = scaffold.filter(it => it.start.depth == @corner.depth or it.end().depth == @corner.depth)
+  var crossers = Map<Beam, Tone>()
+  for way in scaffold.filter(it => it.has_corner(@corner)) {
+    for beam in level {
+      Crossing { own_step, other_step } = find_crossing(way, beam) else continue
+      from_corner = if way.start == @corner { own_step } else { way.axis.steps - own_step }
+      if way.axis != @axis and from_corner > clearance { continue }
+      lead = way.at(own_step).depth - beam.at(other_step).depth
+      if lead != 0 {
+        crossers[beam] = if lead > 0 { :in_front } else { :behind }
+      }
+    }
+  }
+
+  crossers
+}
+
+// The crossers of one color in a sheet, or with none, the rest of it.
+pub fn Sheet.part(self, crossers: Map<Beam, Tone>, tone: Tone?) -> Sheet {
+  Sheet { ..self, beams: @beams.filter(it => crossers.get(it) == tone) }
 }
 
 // A short piece of a beam, for each place where it passes in front of another in the scaffold.

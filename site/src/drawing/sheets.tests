@@ -3,11 +3,8 @@ import ../rules/block { Block }
 import ../rules/crossing { barred_step, find_crossing }
 import ../rules/flaws { flaws_of }
 import ../rules/flight { Flight }
-import ../rules/footing { Footing }
 import ../rules/layout { Corner, Layout }
 import ../rules/levels
-import ../rules/runner { Stance }
-import ../rules/space { Point }
 
 test "at every crossing, the beam that blocks is painted red and on top, and no other is" {
   var beams = levels.all[each(0..levels.all.size)].beams()
@@ -48,7 +45,11 @@ fn huddle(edit rng: random.Rng) -> List<Beam> {
 
 // Each beam's color, in the order that the stage paints them.
 fn painted(scaffold: [Beam], runner: Stance) -> List<(Beam, Tone)> {
-  stack(scaffold).flat_map(sheet => sheet.beams.map(it => (it, sheet.tone(runner.point().depth))))
+  crossers = junction_near(runner).map(it => it.crossers(scaffold)) else Map()
+  tones: List<Tone?> = [none, :behind, :in_front]
+  stack(scaffold).flat_map(sheet => tones.flat_map(tone => {
+    sheet.part(crossers, tone).beams.map(it => (it, tone else sheet.tone(runner.point().depth)))
+  }))
 }
 
 test "what crosses my beam, or could stop me as I turn off it, is red in front and blue behind" (
@@ -84,6 +85,15 @@ test "in the air, the posts and rails that could stop me are red, and no others"
   for (beam, tone) in painted(huddle(edit rng), :in_air(runner)) {
     if beam.axis != :ramp {
       expect (tone == :in_front) == (beam.start.depth < runner.at.depth)
+    }
+  }
+}
+
+test "no beam of the eight has to be told apart from its sheet" {
+  scaffold = levels.all[each(0..levels.all.size)].beams()
+  for beam in scaffold {
+    for corner in [beam.start, beam.end()] {
+      expect Junction { corner, axis: beam.axis }.crossers(scaffold).size == 0
     }
   }
 }

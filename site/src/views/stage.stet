@@ -3,7 +3,7 @@ import ../drawing/camera { Frame, stretched_to }
 import ../drawing/faces { visible_faces }
 import ../drawing/pen { path_of_beams, path_through, spot_of, translate }
 import ../drawing/pose { Pose }
-import ../drawing/sheets { Sheet, Tone, stack }
+import ../drawing/sheets { Sheet, Tone, junction_near, stack }
 import ../rules/attempt { Attempt }
 import ../rules/block { Block }
 import ../rules/level { Level }
@@ -16,6 +16,8 @@ pub view Stage(played: Attempt, frame: Frame, is_own: Bool) {
   live beams = played.beams
   live layers = stack(@beams)
   live feet = played.runner.point()
+  live junction = junction_near(played.runner.stance)
+  live crossers = @junction.map(it => it.crossers(@beams)) else Map()
   live bounds = @course.bounds()
   live scope = if is_own { stretched_to(@bounds, @feet) } else { @bounds }
 
@@ -28,7 +30,7 @@ pub view Stage(played: Attempt, frame: Frame, is_own: Bool) {
     <Paper course={@course}/>
     <Footprints route={played.route}/>
     for sheet in @layers key (sheet.nearest, sheet.farthest) {
-      <Wires sheet={sheet} scaffold={@beams} tone={sheet.tone(@feet.depth)}/>
+      <Wires sheet={sheet} scaffold={@beams} tone={sheet.tone(@feet.depth)} crossers={@crossers}/>
     }
     <Shading blocks={@course.blocks} reading={played.reading}/>
     <Exit at={@course.exit}/>
@@ -68,12 +70,21 @@ pub view Shading(blocks: [Block], reading: Reading) {
   }
 }
 
-// The gap is a wide stroke in the color of the paper, which breaks the lines that pass behind.
-pub view Wires(sheet: Sheet, scaffold: [Beam], tone: Tone) {
+pub view Wires(sheet: Sheet, scaffold: [Beam], tone: Tone, crossers: Map<Beam, Tone> = Map()) {
   live gaps = sheet.gap_path(scaffold)
+  live rest = sheet.part(crossers, none)
 
+  <Strokes sheet={@rest} tone={tone} gaps={@gaps}/>
+  for own_tone in [Tone.behind, Tone.in_front] {
+    part = sheet.part(crossers, own_tone)
+    if not part.beams.is_empty() { <Strokes sheet={part} tone={own_tone} gaps=""/> }
+  }
+}
+
+// The gap is a wide stroke in the color of the paper, which breaks the lines that pass behind.
+view Strokes(sheet: Sheet, tone: Tone, gaps: Str) {
   <g class="wires {tone.name}">
-    <path class="gap" d={@gaps}/>
+    <path class="gap" d={gaps}/>
     <path class="beams" d={path_of_beams(sheet.beams)}/>
     <path class="corners" d={sheet.corner_path()}/>
     <path class="arrows" d={sheet.arrow_path()}/>
