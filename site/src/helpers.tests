@@ -12,6 +12,20 @@ pub fn open_game() -> BrowserTab {
   tab
 }
 
+pub fn open_touch_screen(width: Int, height: Int) -> BrowserTab {
+  tab = open_blank_tab()
+  tab.add_touch_screen()
+  tab.resize(width, height)
+  visit_muted(tab)
+  tab
+}
+
+// Starts one of the eight, by its number.
+pub fn choose(tab: BrowserTab, number: Int) {
+  tab.press("l")
+  tab.click(css(".plate:nth-child({number}) .name"))
+}
+
 pub fn hold(tab: BrowserTab, key: Str, time: Duration) {
   tab.key_down(key)
   wait(time)

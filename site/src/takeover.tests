@@ -1,6 +1,6 @@
 // Taking over from Show me. Ticks count from its start.
 import test_tabs { BrowserTab, becomes_true, css, open_blank_tab, wait }
-import ./helpers { finish_first_level, hold, open_game, runner_at, visit_muted }
+import ./helpers { choose, finish_first_level, hold, open_game, runner_at, visit_muted }
 import ./rules/layout { plank }
 import ./rules/link { forged }
 import ./rules/run { plank_run_of, right_for }
@@ -18,11 +18,6 @@ fn show_for(tab: BrowserTab, ticks: Int) {
   wait(104ms)
   tab.click("Show me")
   wait_ticks(ticks)
-}
-
-fn choose(tab: BrowserTab, number: Int) {
-  tab.press("l")
-  tab.click(css(".plate:nth-child({number}) .name"))
 }
 
 fn clock(tab: BrowserTab) -> Text { tab.texts(css("[role=timer]"))[0] }

@@ -1,15 +1,12 @@
-import test_tabs { BrowserTab, css, open_blank_tab, wait }
-import ../helpers { finish_first_level, hold, runner_at, visit_muted }
+import test_tabs { BoundingBox, BrowserTab, css, wait }
+import ../helpers { choose, finish_first_level, hold, open_touch_screen, runner_at }
 
 with test_tabs
 
 const cross = css(".cross")
 
 fn open_phone() -> BrowserTab {
-  tab = open_blank_tab()
-  tab.add_touch_screen()
-  tab.resize(390, 800)
-  visit_muted(tab)
+  tab = open_touch_screen(390, 800)
   tab.set_frame_rate(20)
   wait(100ms)
   tab
@@ -108,5 +105,26 @@ test "the longest name and the Edit button leave the heading as tall as it is in
   for target in [css(".caption"), "Edit", "How to play"] {
     box = tab.bounding_box(target)
     expect 0.0 <= box.x and box.x + box.width <= 360.0
+  }
+}
+
+fn overlap(a: BoundingBox, b: BoundingBox) -> Bool {
+  a.x < b.x + b.width and b.x < a.x + a.width and a.y < b.y + b.height and b.y < a.y + a.height
+}
+
+test "on a phone that's held sideways, Show me never has the runner behind a pad" {
+  set_time_limit(300s)
+  (width, height) = each((844, 390), (640, 360))
+  tab = open_touch_screen(width, height)
+  tab.set_frame_rate(10)
+  pads = tab.bounding_boxes(css(".cross, .pad"))
+  for number in 1..=8 {
+    choose(tab, number)
+    tab.press("h")
+    while tab.is_visible(cross) {
+      parts = tab.bounding_boxes(css(".aura, .runner > g[transform]"))
+      expect not parts.any(part => pads.any(pad => overlap(part, pad)))
+      wait(500ms)
+    }
   }
 }
