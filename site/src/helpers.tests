@@ -12,6 +12,13 @@ pub fn open_game() -> BrowserTab {
   tab
 }
 
+// Windows from the smallest that has to fit, and on both sides of each size where the page changes.
+pub const screens: List<(Int, Int)> = [
+  (360, 640), (360, 1000), (412, 915), (481, 640), (481, 1000), (640, 360), (640, 480), (640, 640),
+  (640, 1000), (641, 360), (641, 640), (641, 1000), (667, 375), (844, 390), (820, 1180),
+  (901, 1200), (1024, 768), (1280, 720), (2560, 1440),
+]
+
 pub fn open_touch_screen(width: Int, height: Int) -> BrowserTab {
   tab = open_blank_tab()
   tab.add_touch_screen()

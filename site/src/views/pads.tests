@@ -1,5 +1,7 @@
 import test_tabs { BoundingBox, BrowserTab, css, wait }
-import ../helpers { choose, finish_first_level, hold, open_touch_screen, runner_at }
+import ../helpers {
+  build_plank, choose, enter, finish_first_level, hold, open_touch_screen, runner_at, screens,
+}
 
 with test_tabs
 
@@ -112,19 +114,42 @@ fn overlap(a: BoundingBox, b: BoundingBox) -> Bool {
   a.x < b.x + b.width and b.x < a.x + a.width and a.y < b.y + b.height and b.y < a.y + a.height
 }
 
+fn is_behind_a_pad(tab: BrowserTab) -> Bool {
+  pads = tab.bounding_boxes(css(".cross, .pad"))
+  parts = tab.bounding_boxes(css(".aura, .runner > g[transform]"))
+  parts.any(part => pads.any(pad => overlap(part, pad)))
+}
+
 test "on a phone that's held sideways, Show me never has the runner behind a pad" {
   set_time_limit(300s)
   (width, height) = each((844, 390), (640, 360))
   tab = open_touch_screen(width, height)
   tab.set_frame_rate(10)
-  pads = tab.bounding_boxes(css(".cross, .pad"))
   for number in 1..=8 {
     choose(tab, number)
     tab.press("h")
     while tab.is_visible(cross) {
-      parts = tab.bounding_boxes(css(".aura, .runner > g[transform]"))
-      expect not parts.any(part => pads.any(pad => overlap(part, pad)))
+      expect not is_behind_a_pad(tab)
       wait(500ms)
     }
+  }
+}
+
+test "at either end of a large figure's lowest rail, the runner is behind no pad on any screen" {
+  set_time_limit(120s)
+  (far_x, time) = each(("3000", 0ms), ("-3000", 1500ms))
+  tab = open_touch_screen(844, 390)
+  tab.set_frame_rate(10)
+  build_plank(tab)
+  enter(tab, "Up", "1")
+  tab.click("Add block")
+  for (label, value) in [("X", far_x), ("Y", "3000")] { enter(tab, label, value) }
+  tab.click("Play")
+  hold(tab, "right", time)
+  wait(300ms)
+  expect runner_at(tab).1 == 0.0 and (runner_at(tab).0 - 240.0).abs() >= 200.0
+  for (width, height) in screens {
+    tab.resize(width, height)
+    expect not is_behind_a_pad(tab)
   }
 }
