@@ -1,3 +1,4 @@
+import browser
 import widgets/dialog { ConfirmDialog }
 import widgets/toasts { ToastList }
 import widgets/tooltips { Tooltips }
@@ -14,10 +15,15 @@ import ./views/results { Results }
 import ./views/stage { Stage }
 import ./views/unveiling { Unveiling }
 
-var window_size = Window.size()
-live frame = Frame.of_window(@window_size.0, @window_size.1)
+// pads.css shows the pads when this holds.
+const touch_screen = "(pointer: coarse)"
 
-task follow_window_size {
+var window_size = Window.size()
+var has_pads = Window.matches_media(touch_screen)
+live frame = Frame.of_window(@window_size.0, @window_size.1, has_pads: @has_pads)
+
+task follow_window {
+  window.match_media(touch_screen).on_change(change => @has_pads = change.matches)
   loop {
     await Window.wait_for(["resize"])
     @window_size = Window.size()

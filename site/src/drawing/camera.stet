@@ -10,17 +10,39 @@ const side_margin = 200.0
 const top_margin = 190.0
 const runner_height = 50.0
 
+// How far the runner's glow and scarf reach to each side of their feet, and below them.
+const runner_side = 36.0
+const runner_base = 10.0
+
 // The most that the heading covers during a run, in the window's own pixels.
 const heading_height = 155.0
 
-// The size of the window, and how far down it the heading comes, in the drawing's pixels.
-pub data Frame { width: F64, height: F64, heading: F64 = 0.0 }
+// The strips of the window that the runner keeps out of, for the pads' sake. A wide window has room
+// between the pads, and a tall one above them.
+pub type Pads = absent | at_sides(left: F64, right: F64) | at_bottom(height: F64)
 
-pub fn Frame.of_window(width: Int, height: Int) -> Frame {
+// The size of the window, how far down it the heading comes, and where the pads are, in the
+// drawing's pixels.
+pub data Frame { width: F64, height: F64, heading: F64 = 0.0, pads: Pads = :absent }
+
+pub fn Frame.of_window(width: Int, height: Int, has_pads: Bool = false) -> Frame {
   shape = F64(max(width, 1)) / F64(max(height, 1))
   shown_height = max(least_height, least_width / shape)
-  heading = shown_height * min(heading_height / F64(max(height, 1)), 0.5)
-  Frame { width: shown_height * shape, height: shown_height, heading }
+  scale = shown_height / F64(max(height, 1))
+  Frame {
+    width: shown_height * shape,
+    height: shown_height,
+    heading: min(heading_height * scale, shown_height / 2.0),
+    pads: if has_pads { pads_in(width, height, scale) } else { :absent },
+  }
+}
+
+// These are the sizes in pads.css. The direction pad is the tallest.
+fn pads_in(width: Int, height: Int, scale: F64) -> Pads {
+  least = F64(min(width, height))
+  (inset, gap, cross, pad) = (16.0, 9.6, min(152.0, 0.38 * least), min(80.0, 0.2 * least))
+  if width <= height { return :at_bottom((inset + cross) * scale) }
+  :at_sides((inset + cross) * scale, (inset + gap + 2.0 * pad) * scale)
 }
 
 // The part of the drawing that fills the window.
@@ -40,9 +62,20 @@ pub fn Frame.follow(self, runner: Spot, bounds: Bounds) -> Shot {
 
   // The camera rises less than the runner does, so that a jump doesn't shake the picture.
   rise = ((runner.y - middle.y) / (bottom - middle.y)).clamp(-1.0, 1.0)
-  center = middle.moved((runner.x - middle.x).clamp(-x_room, x_room), rise * y_room)
+  var center = middle.moved((runner.x - middle.x).clamp(-x_room, x_room), rise * y_room)
 
-  // But it keeps up with a runner who would go behind the heading.
+  // But it keeps up with a runner who would go behind a pad, until they fall below the scaffold.
+  match @pads {
+    :absent => {}
+    :at_sides(left_strip, right_strip) => {
+      center.x = max(center.x, runner.x + runner_side + right_strip - @width / 2.0)
+      center.x = min(center.x, runner.x - runner_side - left_strip + @width / 2.0)
+    }
+    :at_bottom(strip) =>
+      center.y = max(center.y, min(runner.y, bottom) + runner_base + strip - @height / 2.0)
+  }
+
+  // It does the same for the heading.
   lowest = runner.y - runner_height - @heading + @height / 2.0
   Shot { center: Spot { ..center, y: min(center.y, lowest) }, frame: self }
 }

@@ -56,7 +56,7 @@ test "in any figure on any touch screen, the runner is behind no pad" (seed: u32
   (width, height) = any_window(edit rng)
   (bounds, feet) = any_place(edit rng)
   scope = if is_own { stretched_to(bounds, feet) } else { bounds }
-  shot = Frame.of_window(width, height).follow(spot_of(feet), scope)
+  shot = Frame.of_window(width, height, has_pads: true).follow(spot_of(feet), scope)
   [low, high] = runner_on_screen(shot, feet, width) else panic("not two")
   expect low.y >= 0.0 and high.y <= F64(height)
 
