@@ -1,6 +1,6 @@
 // Taking over from Show me. Ticks count from its start.
-import test_tabs { BrowserTab, becomes_true, css, open_blank_tab, wait }
-import ./helpers { choose, finish_first_level, hold, open_game, runner_at, visit_muted }
+import test_tabs { BrowserTab, becomes_true, css, wait }
+import ./helpers { choose, finish_first_level, hold, open_game, open_touch_screen, runner_at }
 import ./rules/layout { plank }
 import ./rules/link { forged }
 import ./rules/run { plank_run_of, right_for }
@@ -110,10 +110,7 @@ test "a fall goes back to the rail that Show me got the runner to" {
 
 test "the pad takes over in the last figure" {
   set_time_limit(120s)
-  tab = open_blank_tab()
-  tab.add_touch_screen()
-  tab.resize(390, 800)
-  visit_muted(tab)
+  tab = open_touch_screen(390, 800)
   choose(tab, 8)
   show_for(tab, 840)
   tab.finger_down(css(".cross"), 15.0, 74.0)
@@ -256,4 +253,25 @@ test "the longest run can be taken over near its end, and go on past two minutes
   hold(tab, "right", 2s)
   expect tab.texts(css(".results h2")) == ["20 m on paper. 20 m in space."]
   expect results(tab) == ["121.0 s", "0", "0"] and tab.is_visible(no_record)
+}
+
+fn is_below_heading(tab: BrowserTab) -> Bool {
+  tab.bounding_box(css(".aura")).y >= tab.bounding_box(css(".heading")).height
+}
+
+test "on a narrow phone, Show me keeps below the heading, and taking over there moves nothing" {
+  set_time_limit(120s)
+  (number, tenths) = each((4, 48), (8, 78))
+  tab = open_touch_screen(360, 640)
+  tab.set_frame_rate(10)
+  choose(tab, number)
+  tab.press("h")
+  for _ in 0..=tenths {
+    wait(100ms)
+    expect is_below_heading(tab)
+  }
+
+  before = tab.bounding_boxes(css(".aura, .exit .door"))
+  tab.tap("Flip")
+  expect not tab.is_visible(showing) and tab.bounding_boxes(css(".aura, .exit .door")) == before
 }
