@@ -1,9 +1,12 @@
 // Taking over from Show me. Ticks count from its start.
 import test_tabs { BrowserTab, becomes_true, css, wait }
-import ./helpers { choose, finish_first_level, hold, open_game, open_touch_screen, runner_at }
-import ./rules/layout { plank }
+import ./helpers {
+  choose, finish_first_level, hold, open_game, open_touch_screen, runner_at, screens,
+}
+import ./rules/block { Block }
+import ./rules/layout { Corner, Layout, Place, plank, plank_block }
 import ./rules/link { forged }
-import ./rules/run { plank_run_of, right_for }
+import ./rules/run { Run, Stretch, plank_run_of, right_for }
 
 with test_tabs
 
@@ -274,4 +277,37 @@ test "on a narrow phone, Show me keeps below the heading, and taking over there 
   before = tab.bounding_boxes(css(".aura, .exit .door"))
   tab.tap("Flip")
   expect not tab.is_visible(showing) and tab.bounding_boxes(css(".aura, .exit .door")) == before
+}
+
+// The runner is as high in the window as they get, and the heading has all that it can have.
+test "on any screen, a jump from a tall figure's top is below the heading, whoever is playing" {
+  set_time_limit(120s)
+  lofty = Layout {
+    blocks: [plank_block, Block { x: 0, y: -3000, layer: 0 }],
+    start: Corner { block: 0, up: 1, back: 1 },
+    door: Corner { block: 0, across: 3, up: 1, back: 1 },
+    sparks: [200, 300, 400].map(x => Place { x, y: 228 }),
+  }
+
+  moves = Run {
+    stretches: [
+      Stretch { jumps: true, ticks: 1 },
+      Stretch { ticks: 99 },
+      Stretch { x: 1, ticks: 175 },
+    ],
+  }
+
+  tab = if each(true, false) { open_touch_screen(360, 640) } else { open_game() }
+  tab.set_frame_rate(10)
+  tab.visit("/#{forged(lofty, moves, name: "W".repeat(40))}")
+  wait(1s)
+  for (width, height) in screens {
+    tab.resize(width, height)
+    tab.press("h")
+    wait(300ms)
+    expect runner_at(tab).1 > 280.0 and tab.is_visible(showing) and is_below_heading(tab)
+    before = tab.attribute(css(".stage"), "viewBox")
+    tab.press("f")
+    expect tab.attribute(css(".stage"), "viewBox") == before and is_below_heading(tab)
+  }
 }

@@ -51,14 +51,17 @@ fn runner_on_screen(shot: Shot, feet: Point, width: Int) -> List<Spot> {
   })
 }
 
-test "in any figure on any touch screen, the runner is behind no pad" (seed: u32, is_own: Bool) {
+test "in any figure on any touch screen, the runner is clear of the heading and the pads" (
+  seed: u32,
+  is_own: Bool,
+) {
   var rng = random.new(seed)
   (width, height) = any_window(edit rng)
   (bounds, feet) = any_place(edit rng)
   scope = if is_own { stretched_to(bounds, feet) } else { bounds }
   shot = Frame.of_window(width, height, has_pads: true).follow(spot_of(feet), scope)
   [low, high] = runner_on_screen(shot, feet, width) else panic("not two")
-  expect low.y >= 0.0 and high.y <= F64(height)
+  expect low.y >= shot.frame.heading * F64(width) / shot.frame.width and high.y <= F64(height)
 
   // These are the sizes in pads.css.
   least = F64(min(width, height))
