@@ -8,14 +8,11 @@ const least_width = 720.0
 const least_height = 720.0
 const side_margin = 200.0
 const top_margin = 190.0
-const runner_height = 50.0
 
-// How far the runner's glow and scarf reach to each side of their feet, and below them.
+// How far the runner's glow and scarf reach above their feet, to each side and below.
+const runner_height = 56.0
 const runner_side = 36.0
 const runner_base = 10.0
-
-// The most that the heading covers during a run, in the window's own pixels.
-const heading_height = 155.0
 
 // The strips of the window that the runner keeps out of, for the pads' sake. A wide window has room
 // between the pads, and a tall one above them.
@@ -32,9 +29,23 @@ pub fn Frame.of_window(width: Int, height: Int, has_pads: Bool = false) -> Frame
   Frame {
     width: shown_height * shape,
     height: shown_height,
-    heading: min(heading_height * scale, shown_height / 2.0),
+    heading: min(heading_height(width, height) * scale, shown_height / 2.0),
     pads: if has_pads { pads_in(width, height, scale) } else { :absent },
   }
+}
+
+// The most that the heading covers during a run, in the window's own pixels, by heading.css. It
+// always counts Show me's notice, or taking over would move the picture.
+fn heading_height(width: Int, height: Int) -> F64 {
+  title_and_padding = 0.1 * F64(min(height, 900))
+  max(155.0, title_and_padding + below_title(width))
+}
+
+// In a narrow window the title wraps or the toolbar has its own row, and on a phone the notice wraps.
+table below_title(width: Int) -> F64 {
+  ..=480 => 135.0
+  ..=900 => 120.0
+  else   => 60.0
 }
 
 // These are the sizes in pads.css. The direction pad is the tallest.

@@ -57,6 +57,11 @@ kbd {
 
 kbd.flip { background: var(--front); color: #fff }
 
+/* The camera allows for the heading's height, so the notice runs on under the toolbar. */
+@media (width > 640px) {
+  .showing { white-space: nowrap }
+}
+
 @media (max-width: 640px) {
   .heading { align-items: center; column-gap: 0 }
   hgroup { grid-column: 1 / -1 }
