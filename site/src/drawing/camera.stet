@@ -41,7 +41,8 @@ fn heading_height(width: Int, height: Int) -> F64 {
   max(155.0, title_and_padding + below_title(width))
 }
 
-// In a narrow window the title wraps or the toolbar has its own row, and on a phone the notice wraps.
+// In a narrow window the title wraps or the toolbar has its own row, and on a phone the notice
+// wraps.
 table below_title(width: Int) -> F64 {
   ..=480 => 135.0
   ..=900 => 120.0
@@ -82,8 +83,11 @@ pub fn Frame.follow(self, runner: Spot, bounds: Bounds) -> Shot {
       center.x = max(center.x, runner.x + runner_side + right_strip - @width / 2.0)
       center.x = min(center.x, runner.x - runner_side - left_strip + @width / 2.0)
     }
-    :at_bottom(strip) =>
-      center.y = max(center.y, min(runner.y, bottom) + runner_base + strip - @height / 2.0)
+    // This is spread over the scaffold's height, or a jump from its lowest rail would shake it.
+    :at_bottom(strip) => {
+      shortfall = bottom + runner_base + strip - (middle.y + y_room + @height / 2.0)
+      center.y += max(0.0, shortfall) * (rise + 1.0) / 2.0
+    }
   }
 
   // It does the same for the heading.

@@ -71,3 +71,11 @@ test "in any figure on any touch screen, the runner is clear of the heading and 
   expect high.y <= floor - 40.0 - pad or high.x <= right - pad
   expect high.y <= floor - pad or high.x <= right - 9.6 - 2.0 * pad or low.x >= right - 9.6 - pad
 }
+
+test "above the pads, the camera rises less than a runner who jumps from the lowest rail" {
+  bounds = levels.all[each(0..levels.all.size)].bounds()
+  frame = Frame.of_window(360, 640, has_pads: true)
+  feet = Spot { x: 0.0, y: pixels(-bounds.bottom) }
+  (standing, jumping) = (frame.follow(feet, bounds), frame.follow(feet.moved(0.0, -84.0), bounds))
+  expect 0.0 <= standing.center.y - jumping.center.y < 0.5 * 84.0
+}
