@@ -1,6 +1,7 @@
 import test_tabs { BrowserTab, css, open_blank_tab, wait }
 import ../helpers {
-  finish_first_level, hold, lines_of, numbers_in, open_game, runner_at, visit_muted,
+  build_plank, choose, enter, finish_first_level, hold, lines_of, numbers_in, open_game, runner_at,
+  visit_muted,
 }
 
 with test_tabs
@@ -144,4 +145,56 @@ test "after ten minutes of running, the route is drawn from start to exit, with 
   expect stretches[2].ends_with(" L {terminus(tab, 2)}")
   expect stretches.sum(line => line.split('L').list().size) <= 3000
   expect tab.count(css(".glow")) == 0
+}
+
+fn is_all_in_window(tab: BrowserTab) -> Bool {
+  [left, top, width, height] =
+    numbers_in(tab.attribute(css(".solid"), "viewBox") else "") else panic("no viewBox")
+  lines = [".edges", ".stretches", "path.leaps", ".bead"].flat_map(it => lines_of(tab, it))
+  numbers = lines.flat_map(it => numbers_in(it.replace(" L", "").replace("h0.01", "")))
+  numbers.chunks(2).all(it => left < it[0] < left + width and top < it[1] < top + height)
+}
+
+fn expect_whole_sway_in_window(tab: BrowserTab) {
+  wait(1500ms)
+  for _ in 0..30 {
+    expect is_all_in_window(tab)
+    wait(1s)
+  }
+}
+
+// One cube, with the start and the door at the two ends of its top back rail.
+fn play_on_top_of_a_cube(tab: BrowserTab) {
+  build_plank(tab)
+  for fixture in ["start", "door"] {
+    tab.click("Place {fixture}")
+    for label in ["Up", "Back"] { enter(tab, label, "1") }
+  }
+
+  enter(tab, "Across", "1")
+  tab.type("Selected", "Block 1 at (0, 0)")
+  enter(tab, "Wide", "1")
+  tab.set_frame_rate(10)
+  tab.click("Play")
+  expect runner_at(tab) == (94.0, 208.0)
+}
+
+test "a jump from the top of one cube stays in the window through a whole sway" {
+  tab = open_game()
+  tab.resize(1280, 720)
+  play_on_top_of_a_cube(tab)
+  tab.press("space")
+  wait(1s)
+  hold(tab, "right", 600ms)
+  expect_whole_sway_in_window(tab)
+}
+
+test "on a phone, Show me's route in the slalom stays in the window through a whole sway" {
+  tab = open_game()
+  tab.resize(390, 800)
+  tab.set_frame_rate(10)
+  choose(tab, 5)
+  tab.press("h")
+  wait(7800ms)
+  expect_whole_sway_in_window(tab)
 }
