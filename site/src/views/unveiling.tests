@@ -1,8 +1,13 @@
+import random
 import test_tabs { BrowserTab, css, open_blank_tab, wait }
 import ../helpers {
   build_plank, choose, enter, finish_first_level, hold, lines_of, numbers_in, open_game, runner_at,
-  visit_muted,
+  screens, visit_muted,
 }
+import ../rules/block { Block }
+import ../rules/layout { Corner, Layout }
+import ../rules/link { forged }
+import ../rules/run { Run, Stretch, level_of, replayed }
 
 with test_tabs
 
@@ -197,4 +202,48 @@ test "on a phone, Show me's route in the slalom stays in the window through a wh
   tab.press("h")
   wait(7800ms)
   expect_whole_sway_in_window(tab)
+}
+
+// A small figure, and a run that jumps about on its top before it happens on the door.
+fn frolic(edit rng: random.Rng) -> (Layout, Run) {
+  built = Layout {
+    blocks: [Block { x: 0, y: 0, layer: rng.below(41) - 20, wide: 1 + rng.below(2) }],
+    start: Corner { block: 0, up: 1, back: rng.below(2) },
+    door: Corner { block: 0, across: 1, up: rng.below(2), back: rng.below(2) },
+  }
+
+  loop {
+    var moves = Run {}
+    for _ in 0..6 {
+      x = rng.below(3) - 1
+      moves.stretches.push(Stretch { flips: u32(rng.below(2)), jumps: true, x, ticks: 1 })
+      moves.stretches.push(Stretch { x, ticks: u32(10 + rng.below(60)) })
+    }
+
+    played = replayed(level_of(built), moves.inputs())
+    if played.is_finished and played.route.marks.any(it => it.at.y > 220 * 120) {
+      inputs = moves.inputs()[..played.ticks]
+      stretches =
+        inputs.map(it => Stretch { flips: it.flips, jumps: it.jumps, x: it.push.x, ticks: 1 })
+      return (built, Run { stretches })
+    }
+  }
+}
+
+test "any route and its scaffold stay in any window, however they're turned" {
+  set_time_limit(120s)
+  var rng = random.new(u32(each(0..12)))
+  (built, moves) = frolic(edit rng)
+  tab = open_game()
+  tab.set_frame_rate(10)
+  tab.visit("/#{forged(built, moves)}")
+  wait(200ms)
+  tab.press("h")
+  wait(8s)
+  for (width, height) in screens {
+    tab.resize(width, height)
+    key = ["left", "right", "up", "down"][rng.below(4)]
+    for _ in 0..=rng.below(6) { tab.press_in(css(".solid"), key) }
+    expect is_all_in_window(tab)
+  }
 }
