@@ -36,8 +36,12 @@ pub view Unveiling(played: Attempt, frame: Frame) {
   }
 
   live corners = played.level.blocks.flat_map(cubes => cubes.outer_corners())
+  live points = @corners + @drawn.marks.map(mark => mark.at)
+
+  // The bead can stray from a long route that's drawn coarsely, so it's fitted in too.
+  live bead = bead_at(played.route, @solid, @angle, @seconds)
   live close_shot = frame.follow(spot_of(played.runner.point()), played.level.bounds())
-  live wide_shot = frame.fit(@corners.map(corner => @solid.project(corner, @angle)), @zoom)
+  live wide_shot = frame.fit(@points.map(point => @solid.project(point, @angle)) + [@bead], @zoom)
 
   task keep_turning {
     if Window.matches_media("(prefers-reduced-motion: reduce)") {
@@ -88,7 +92,7 @@ pub view Unveiling(played: Attempt, frame: Frame) {
       solid={@solid}
       angle={@angle}
     />
-    <Bead route={played.route} solid={@solid} angle={@angle} seconds={@seconds}/>
+    <path class="bead" d="M{@bead.pair()}h0.01"/>
     <g class="labels" font-size={@wide_shot.frame.height * 20.0 / frame.height} opacity={@turn}>
       <Label text="start" at={@solid.project(played.route.marks[0].at, @angle)}/>
       <Label text="exit" at={@solid.project(played.level.exit, @angle)}/>
@@ -128,11 +132,10 @@ view Route(route: Trail, is_whole: Bool, solid: Turntable, angle: Angle) {
 }
 
 // A bead runs along the route again and again. It needs all of the marks, to keep an even pace.
-view Bead(route: Trail, solid: Turntable, angle: Angle, seconds: F64) {
-  live progress = (seconds * 24.0).floor_mod(F64(route.marks.size))
-  live index = @progress.to_int_clamped(0, route.marks.size - 1)
-  live behind = solid.project(route.marks[@index].at, angle)
-  live ahead = solid.project(route.marks[min(@index + 1, route.marks.size - 1)].at, angle)
-
-  <path class="bead" d="M{@behind.toward(@ahead, @progress - F64(@index)).pair()}h0.01"/>
+fn bead_at(route: Trail, solid: Turntable, angle: Angle, seconds: F64) -> Spot {
+  progress = (seconds * 24.0).floor_mod(F64(route.marks.size))
+  index = progress.to_int_clamped(0, route.marks.size - 1)
+  behind = solid.project(route.marks[index].at, angle)
+  ahead = solid.project(route.marks[min(index + 1, route.marks.size - 1)].at, angle)
+  behind.toward(ahead, progress - F64(index))
 }
