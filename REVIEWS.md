@@ -1,5 +1,7 @@
 # Reviews
 
+The bugs in these two reviews have since been fixed, and README.md has the owner's answers to their questions.
+
 ## 2027-01-08, at f651dcd
 
 Three bugs, all in what's shown. I found no lost data, panic or wrong result. Places are in pixels, with y running up. "Plank" is one block, 3 wide, at (0, 0) in layer 0, with its door at (480, 0).

@@ -76,14 +76,14 @@ pub fn Frame.follow(self, runner: Spot, bounds: Bounds) -> Shot {
   rise = ((runner.y - middle.y) / (bottom - middle.y)).clamp(-1.0, 1.0)
   var center = middle.moved((runner.x - middle.x).clamp(-x_room, x_room), rise * y_room)
 
-  // But it keeps up with a runner who would go behind a pad, until they fall below the scaffold.
+  // But it keeps up with a runner who would go behind a pad.
   match @pads {
     :absent => {}
     :at_sides(left_strip, right_strip) => {
       center.x = max(center.x, runner.x + runner_side + right_strip - @width / 2.0)
       center.x = min(center.x, runner.x - runner_side - left_strip + @width / 2.0)
     }
-    // This is spread over the scaffold's height, or a jump from its lowest rail would shake it.
+    // The lowest rail clears the pads. That's spread over the scaffold's height, for a jump's sake.
     :at_bottom(strip) => {
       shortfall = bottom + runner_base + strip - (middle.y + y_room + @height / 2.0)
       center.y += max(0.0, shortfall) * (rise + 1.0) / 2.0
