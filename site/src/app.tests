@@ -78,6 +78,31 @@ test "a post that stops me as I turn onto a ramp is red, and blue after a flip" 
   expect tab.is_visible(css(".results"))
 }
 
+test "a red post just past a rail's end stops the runner with no prompt, until a flip" {
+  tab = open_game()
+  build_plank(tab)
+  enter(tab, "Up", "1")
+  tab.click("Place start")
+  for (label, value) in [("Across", "2"), ("Back", "1")] { enter(tab, label, value) }
+  tab.click("Add block")
+  for (label, value) in [("X", "550"), ("Y", "-20"), ("Layer", "-3")] { enter(tab, label, value) }
+  tab.click("Play")
+  expect runner_at(tab) == (414.0, 48.0)
+  tab.press("f")
+  tab.key_down("right")
+  wait(400ms)
+  tab.press("f")
+  wait(500ms)
+  for _ in 0..10 {
+    expect runner_at(tab) == (544.0, 48.0) and not tab.is_visible("Flip!")
+    wait(100ms)
+  }
+
+  tab.press("f")
+  wait(300ms)
+  expect runner_at(tab).0 > 560.0 and runner_at(tab).1 < 48.0
+}
+
 test "a flip moves no line, nor the runner, nor the camera, and a second one undoes it" {
   tab = open_game()
   tab.press("f")

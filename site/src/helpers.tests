@@ -33,6 +33,10 @@ pub fn choose(tab: BrowserTab, number: Int) {
   tab.click(css(".plate:nth-child({number}) .name"))
 }
 
+pub fn press_all(tab: BrowserTab, keys: Str) {
+  for key in keys.split(' ') { tab.press(key) }
+}
+
 pub fn hold(tab: BrowserTab, key: Str, time: Duration) {
   tab.key_down(key)
   wait(time)
@@ -73,6 +77,13 @@ pub fn finish_first_level(tab: BrowserTab) {
 pub fn enter(tab: BrowserTab, label: Str, value: Str) {
   tab.type(label, value)
   tab.press("enter")
+}
+
+pub fn open_new_figure() -> BrowserTab {
+  tab = open_game()
+  tab.click("All figures")
+  tab.click("New figure")
+  tab
 }
 
 // One block that's 3 wide, with the start at its left and the door at its right.

@@ -269,3 +269,17 @@ test "a link's Show me follows a run with early and double flips, a pause and a 
   watch(friend, edit shown, 5s)
   expect places.size > 300 and shown == places and shown_results(friend) == results
 }
+
+// An earlier version of the page wrote this. Links like it are out there, so never write it afresh.
+const old_link = "/#figure=g98wB2Q-tkRPdXJzgU7YpAWuAORc232LrfiyAAEBAAAAABh3AAABAAEBAAAAGK4BAIT0YWqK3JbOt4RjSG5WQ3QWegAAAAChAout-LIYlhgYhGNIblZDdBZ6AAADAKEGhhXJOlBHIISLrfiyAQMAAQAA"
+
+test "a link that's already out there opens, plays as it did, and is shared as the same text" {
+  tab = open_elsewhere(old_link)
+  expect tab.texts(css(".caption")) == ["Ours"]
+  expect link.read(old_link[2..]).layout == Layout { ..plank, sparks: [Place { x: 150, y: 24 }] }
+  tab.press("h")
+  expect shown_results(tab)
+    == ["26 m on paper. 26 m in space.", "0 leaps through depth", "2.5 s", "0", "1", "1 of 1"]
+  tab.press("e")
+  expect shared_link(tab) == old_link
+}

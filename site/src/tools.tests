@@ -1,11 +1,7 @@
 import test_tabs { BrowserTab, css, wait }
-import ./helpers { build_plank, hold, numbers_in, open_game, parts_listed, runner_at }
+import ./helpers { build_plank, hold, numbers_in, open_game, parts_listed, press_all, runner_at }
 
 with test_tabs
-
-fn press_all(tab: BrowserTab, keys: Str) {
-  for key in keys.split(' ') { tab.press(key) }
-}
 
 fn tab_to(tab: BrowserTab, label: Str) {
   for _ in 0..40 {

@@ -1,5 +1,8 @@
 import test_tabs { BrowserTab, css, open_tab, wait }
-import ./helpers { build_plank, enter, hold, open_game, parts_listed, run_right, runner_at }
+import ./helpers {
+  build_plank, enter, hold, open_game, open_new_figure, parts_listed, press_all, run_right,
+  runner_at,
+}
 
 with test_tabs
 
@@ -40,6 +43,61 @@ test "a new figure has no start and no door, and can't be played" {
   expect tab.count(css(".lacking")) == 2 and tab.is_disabled("Play")
   tab.click("Place door")
   expect refusal_shown(tab) == "The door has to be at one of a block's corners."
+}
+
+// Plank's block and a cube at its end, with a door and a start that were put there by their flaws.
+fn open_mended_figure() -> BrowserTab {
+  tab = open_new_figure()
+  press_all(tab, "b x x b")
+  expect parts_listed(tab) == ["Block 1 at (0, 0)", "Block 2 at (480, 0)"]
+  tab.press("escape")
+  tab.click("There's no door.")
+  tab.click("There's no start.")
+  tab
+}
+
+test "a click on a missing door or start puts it on the last block or the first" {
+  tab = open_mended_figure()
+  expect parts_listed(tab)[2..] == ["Start at (30, 0)", "Door at (640, 0)"]
+  expect flaws_named(tab) == [] and tab.is_visible("No flaws.")
+}
+
+test "the door goes to another block by its number, but not to one that isn't there" {
+  tab = open_mended_figure()
+  tab.type("Selected", "Door at (640, 0)")
+  expect tab.value("Block") == "2"
+  enter(tab, "Block", "1")
+  expect parts_listed(tab)[3] == "Door at (0, 0)" and refusal_shown(tab) == ""
+  enter(tab, "Block", "3")
+  expect refusal_shown(tab) == "The door has to be at one of a block's corners."
+  expect parts_listed(tab)[3] == "Door at (0, 0)" and tab.value("Block") == "1"
+}
+
+test "Escape enters a name and gives the keys back, and a reload loses one that wasn't entered" {
+  tab = open_new_figure()
+  press_all(tab, "b x x s d")
+  tab.type("Name", "Bridge")
+  press_all(tab, "escape k")
+  expect parts_listed(tab)[..3] == plank_parts and parts_listed(tab)[3].starts_with("Spark 1")
+  tab.type("Name", "Other")
+  tab.reload()
+  tab.click("All figures")
+  expect tab.texts(css(".mine .name")) == ["Bridge"]
+}
+
+test "a key that can't be used says why, and the next change clears that" {
+  tab = open_new_figure()
+  for (key, reason) in [
+    ("ctrl+z", "There's nothing to undo."),
+    ("p", "A figure with a flaw can't be played."),
+    ("b", ""),
+    ("shift+y", "A block is at least 1 cube wide, high and deep."),
+  ] {
+    tab.press(key)
+    expect refusal_shown(tab) == reason
+  }
+
+  expect parts_listed(tab) == ["Block 1 at (0, 0)"] and tab.value("High") == "1"
 }
 
 test "Plank can be built and played, and then has a run" {

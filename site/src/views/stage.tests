@@ -1,5 +1,7 @@
 import test_tabs { BrowserTab, becomes_true, css, wait }
-import ../helpers { build_plank, enter, hold, lines_of, numbers_in, open_game, runner_at }
+import ../helpers {
+  build_plank, choose, enter, hold, lines_of, numbers_in, open_game, open_touch_screen, runner_at,
+}
 import ../rules/levels
 
 with test_tabs
@@ -133,4 +135,18 @@ test "the camera keeps a runner in sight who falls far past the side of a tall f
   }
 
   expect runner_at(tab).0 < -1200.0
+}
+
+test "figure 2 starts with its usual view, with a mouse and on a touch screen held either way" {
+  set_time_limit(120s)
+  desk = open_game()
+  desk.resize(1280, 720)
+  choose(desk, 2)
+  expect read(desk, ".stage", "viewBox") == "-200 -530 1280 720"
+
+  phone = open_touch_screen(844, 390)
+  choose(phone, 2)
+  expect read(phone, ".stage", "viewBox") == "-309.14 -530 1558.15 720"
+  phone.resize(360, 640)
+  expect read(phone, ".stage", "viewBox") == "-200 -819 720 1280"
 }

@@ -110,6 +110,26 @@ test "the keyboard can reach the scaffold, turn it each way and zoom it" {
   expect view_width(tab).is_near(whole, 1.0)
 }
 
+test "the keys zoom the scaffold in to three times its size, and never out past the first view" {
+  set_time_limit(120s)
+  tab = open_blank_tab()
+  tab.set_reduced_motion(true)
+  visit_muted(tab)
+  tab.set_frame_rate(10)
+  tab.press("h")
+  wait(6s)
+  tab.focus(css(".solid"))
+  (first, whole) = (tab.attribute(css(".solid"), "viewBox"), view_width(tab))
+  tab.press("-")
+  expect tab.attribute(css(".solid"), "viewBox") == first
+  for _ in 0..20 { tab.press("+") }
+
+  // A viewBox is rounded to hundredths.
+  expect view_width(tab).is_near(whole / 3.0, 0.01)
+  for _ in 0..20 { tab.press("-") }
+  expect tab.attribute(css(".solid"), "viewBox") == first
+}
+
 // Leaps from figure 1's front rail to the one that it starts on, runs back and forth on that, and
 // then finishes.
 fn finish_after_pacing(tab: BrowserTab, time: Duration) {
