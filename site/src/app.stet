@@ -7,10 +7,10 @@ import ./controls
 import ./drawing/camera { Frame }
 import ./game
 import ./tools
-import ./views/bench { Workshop }
+import ./views/workshop { Workshop }
 import ./views/heading { Heading, KeyLegend }
 import ./views/pads { Pads }
-import ./views/panels { Help, LevelPicker, SharedLink }
+import ./views/panels { Help, AllFigures, SharedLink }
 import ./views/results { Results }
 import ./views/stage { Stage }
 import ./views/unveiling { Unveiling }
@@ -62,7 +62,7 @@ view Page() {
       <Pads/>
     }
     if not game.is_building { <Heading/> }
-    if game.panel == :levels { <LevelPicker/> }
+    if game.panel == :all_figures { <AllFigures/> }
     if game.panel == :help { <Help/> }
     if game.panel == :share { <SharedLink/> }
     <ConfirmDialog/>

@@ -205,7 +205,7 @@ test "random clicks and keys never break the page" {
 
 test "the door and the sparks are drawn where the runner meets them" {
   tab = open_game()
-  expect tab.attribute(css(".exit"), "transform") == "translate(1204 -108)"
+  expect tab.attribute(css(".door"), "transform") == "translate(1204 -108)"
   for place in ["430 -72", "610 -150", "1060 -84"] {
     expect tab.count(css(".spark[transform='translate({place})']")) == 1
   }

@@ -5,12 +5,12 @@ import ./game
 import ./sound
 import ./workshop
 
-pub type Order = revise | show | restart | choose_level | mute | help
+pub type Order = revise | show | restart | all_figures | mute | help
 
 pub const all: List<Command<Order>> = [
   Command { id: :show, label: "Show me", keys: "h" },
   Command { id: :restart, label: "Start over", keys: "r" },
-  Command { id: :choose_level, label: "All figures", keys: "l" },
+  Command { id: :all_figures, label: "All figures", keys: "l" },
   Command { id: :mute, label: "Mute", keys: "m" },
   Command { id: :help, label: "How to play", keys: "?" },
 ]
@@ -50,7 +50,7 @@ pub fn run(order: Order) {
     :revise => if game.chosen is :own(id) { workshop.open(id) }
     :show => game.show_solution()
     :restart => game.restart()
-    :choose_level => game.open(:levels)
+    :all_figures => game.open(:all_figures)
     :mute => sound.toggle()
     :help => game.open(:help)
   }

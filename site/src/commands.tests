@@ -10,7 +10,7 @@ test "on a Russian keyboard, the key in R's place starts over" {
 
 test "on a Russian keyboard, the keys in the places of H, L and M work too" {
   expect order_of(KeyEvent { key: "р", code: "KeyH" }) == :show
-  expect order_of(KeyEvent { key: "д", code: "KeyL" }) == :choose_level
+  expect order_of(KeyEvent { key: "д", code: "KeyL" }) == :all_figures
   expect order_of(KeyEvent { key: "ь", code: "KeyM" }) == :mute
 }
 
@@ -23,7 +23,7 @@ const places = ["KeyH", "KeyR", "KeyL", "KeyM", "KeyP", "KeyQ", "Slash", "Digit7
 table order_in_place(code: Str) -> Order? {
   "KeyH" => :show
   "KeyR" => :restart
-  "KeyL" => :choose_level
+  "KeyL" => :all_figures
   "KeyM" => :mute
   else   => none
 }

@@ -16,7 +16,7 @@ const tick_ms = 1000.0 / F64(ticks_per_second)
 // A hidden tab gets no frames, and shouldn't make up for them when it's shown again.
 const longest_frame_ms = 100.0
 
-pub type Panel = levels | help | share
+pub type Panel = all_figures | help | share
 
 // One of the eight, by its index, or one of the player's own, by its id on the shelf.
 pub type Choice = given(Int) | own(Text)

@@ -3,7 +3,7 @@ import ./helpers { finish_first_level, hold, open_game, runner_at }
 
 with test_tabs
 
-test "Show me plays each level to its exit, and sets no record" {
+test "Show me plays each level to its door, and sets no record" {
   tab = open_game()
   tab.set_frame_rate(10)
   for number in 1..=levels.all.size {
@@ -27,7 +27,7 @@ test "after Show me, the player's own run counts" {
   expect tab.is_visible("Best") and tab.is_visible("Next figure")
 }
 
-// Holds a key until the runner has got somewhere, or has left by the exit.
+// Holds a key until the runner has got somewhere, or has left by the door.
 fn hold_until(tab: BrowserTab, key: Str, has_arrived: fn((F64, F64)) -> Bool) {
   tab.key_down(key)
   expect becomes_true(5s, () => tab.count(css(".runner")) == 0 or has_arrived(runner_at(tab)))
@@ -65,7 +65,7 @@ test "the results count a fall, and the flips from before it" {
     tab.press(key)
   }
 
-  // The last flip was pressed after the exit, and so doesn't count.
+  // The last flip was pressed after the door, and so doesn't count.
   expect tab.texts(css(".results dd"))[2..] == ["3 of 3", "2", "1"]
 }
 

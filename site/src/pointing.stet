@@ -21,7 +21,7 @@ var grip: Grip? = none
 var last_tapped: List<Part> = []
 
 // A drag is void if a key or another tab has changed the figure under it.
-live held: Grip? = if @grip?.base == workshop.bench.current.layout { @grip } else { none }
+live held: Grip? = if @grip?.base == workshop.versions.current.layout { @grip } else { none }
 pub live preview: Layout? = @held?.latest.map(it => it.1)
 
 pub live handles: List<Handle> = if workshop.selected is :block(index) {
@@ -33,7 +33,7 @@ pub live handles: List<Handle> = if workshop.selected is :block(index) {
 // Takes hold of a handle or a part, if there's one there. A selected part comes before others of
 // its size.
 pub fn press(spot: Spot, slack: F64) {
-  base = workshop.bench.current.layout
+  base = workshop.versions.current.layout
   if workshop.selected is some(part) and handle_under(part, spot, slack) is some(handle) {
     @grip = Grip { base, part, handle, from: spot }
     return

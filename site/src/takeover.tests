@@ -274,9 +274,9 @@ test "on a narrow phone, Show me keeps below the heading, and taking over there 
     expect is_below_heading(tab)
   }
 
-  before = tab.bounding_boxes(css(".aura, .exit .door"))
+  before = tab.bounding_boxes(css(".aura, .door .arch"))
   tab.tap("Flip")
-  expect not tab.is_visible(showing) and tab.bounding_boxes(css(".aura, .exit .door")) == before
+  expect not tab.is_visible(showing) and tab.bounding_boxes(css(".aura, .door .arch")) == before
 }
 
 // The runner is as high in the window as they get, and the heading has all that it can have.

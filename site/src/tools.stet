@@ -33,7 +33,7 @@ pub table Tool  | label: Str              | keys: Literal {
   play          | "Play"                  | "p"
   show          | "Show me"               | "h"
   share         | "Share"                 | "c"
-  choose_level  | "All figures"           | "l"
+  all_figures   | "All figures"           | "l"
   help          | "Help"                  | "?"
 }
 
@@ -118,7 +118,7 @@ pub fn use(tool: Tool) {
     :play => game.restart()
     :show => game.show_solution()
     :share => sharing.share()
-    :choose_level => game.open(:levels)
+    :all_figures => game.open(:all_figures)
     :help => game.open(:help)
   }
 }
@@ -126,8 +126,8 @@ pub fn use(tool: Tool) {
 // Why a tool can't be used now.
 pub fn obstacle(tool: Tool) -> Text? {
   match tool {
-    :undo if not workshop.bench.can_undo() => "There's nothing to undo."
-    :redo if not workshop.bench.can_redo() => "There's nothing to redo."
+    :undo if not workshop.versions.can_undo() => "There's nothing to undo."
+    :redo if not workshop.versions.can_redo() => "There's nothing to redo."
     :play if not workshop.flaws.is_empty() => "A figure with a flaw can't be played."
     :show | :share if game.lacks_run => game.no_run_reason
     else => none

@@ -6,7 +6,7 @@ import ./drawing/lens
 import ./drawing/parts { all_points_of, points_of }
 import ./game
 import ./pointing
-import ./rules/bench { Bench }
+import ./rules/versions { Versions }
 import ./rules/block { Block, side }
 import ./rules/changes { Change, Part, parts_of }
 import ./rules/figure { Figure, name_of_copy }
@@ -19,15 +19,15 @@ import ./shelf
 // What an empty figure shows, which leaves its first block room to grow.
 const first_room = Block { x: 0, y: 0, layer: 0, wide: 3 }.outer_corners()
 
-// The bench outlasts a trial run, and is cleared only for another figure.
+// The versions outlast a trial run, and are cleared only for another figure.
 var id = ""
-pub var bench = Bench(fresh("Untitled", Layout {}))
+pub var versions = Versions(fresh("Untitled", Layout {}))
 pub var shot = lens.fitted([])
 pub var reading = Reading.from_above
 pub var refusal = ""
 var picked: Part? = none
 
-pub live built = pointing.preview else @bench.current.layout
+pub live built = pointing.preview else @versions.current.layout
 pub live flaws = flaws_of(@built)
 
 pub live selected: Part? = if @picked is some(part) and parts_of(@built).has(part) {
@@ -50,7 +50,7 @@ pub fn open(opened_id: Str) {
   mine = shelf.get(opened_id) else return game.start_afresh()
   if opened_id != @id {
     @id = opened_id
-    @bench = Bench(mine)
+    @versions = Versions(mine)
     @picked = none
     show_all()
   }
@@ -66,7 +66,7 @@ task follow_shelf {
   restart on shelf.get(@id)
 
   if shelf.get(@id) is some(latest) {
-    @bench.follow(latest)
+    @versions.follow(latest)
   } else if game.is_building {
     toasts.show("That figure has been deleted.")
     game.start_afresh()
@@ -75,18 +75,18 @@ task follow_shelf {
 
 fn keep() {
   @refusal = ""
-  if shelf.get(@id) != @bench.current { shelf.change(@id, it => it = copy @bench.current) }
+  if shelf.get(@id) != @versions.current { shelf.change(@id, it => it = copy @versions.current) }
 }
 
 // Returns false if the change is refused.
 fn revise(make_change: fn(edit Figure) fails Refusal) -> ignorable Bool {
-  var revised = @bench.current
+  var revised = @versions.current
   make_change(edit revised) catch why {
     refuse(why.reason)
     return false
   }
 
-  @bench.follow(revised)
+  @versions.follow(revised)
   keep()
   true
 }
@@ -111,12 +111,12 @@ pub fn rename(name: Str) {
 pub fn change(wanted: Change) -> ignorable Bool { revise(it => it.change(wanted)) }
 
 pub fn undo() {
-  @bench.undo()
+  @versions.undo()
   keep()
 }
 
 pub fn redo() {
-  @bench.redo()
+  @versions.redo()
   keep()
 }
 

@@ -146,9 +146,9 @@ test "a spark at the doorway is a flaw, and so is a door that has gone until Und
 
   tab.type("Selected", "Block 1 at (0, 0)")
   tab.click("Decrease Wide")
-  expect flaws_named(tab) == ["There's no door."] and tab.count(css(".exit")) == 0
+  expect flaws_named(tab) == ["There's no door."] and tab.count(css(".door")) == 0
   tab.click("Undo")
-  expect flaws_named(tab) == [] and tab.attribute(css(".exit"), "transform") == "translate(480 0)"
+  expect flaws_named(tab) == [] and tab.attribute(css(".door"), "transform") == "translate(480 0)"
 }
 
 test "a flip and a new name keep the run and the record, and a move takes them until Undo" {

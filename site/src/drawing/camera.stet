@@ -16,11 +16,11 @@ const runner_base = 10.0
 
 // The strips of the window that the runner keeps out of, for the pads' sake. A wide window has room
 // between the pads, and a tall one above them.
-pub type Pads = absent | at_sides(left: F64, right: F64) | at_bottom(height: F64)
+pub type PadStrips = absent | at_sides(left: F64, right: F64) | at_bottom(height: F64)
 
 // The size of the window, how far down it the heading comes, and where the pads are, in the
 // drawing's pixels.
-pub data Frame { width: F64, height: F64, heading: F64 = 0.0, pads: Pads = :absent }
+pub data Frame { width: F64, height: F64, heading: F64 = 0.0, pads: PadStrips = :absent }
 
 pub fn Frame.of_window(width: Int, height: Int, has_pads: Bool = false) -> Frame {
   shape = F64(max(width, 1)) / F64(max(height, 1))
@@ -50,7 +50,7 @@ table below_title(width: Int) -> F64 {
 }
 
 // These are the sizes in pads.css. The direction pad is the tallest.
-fn pads_in(width: Int, height: Int, scale: F64) -> Pads {
+fn pads_in(width: Int, height: Int, scale: F64) -> PadStrips {
   least = F64(min(width, height))
   (inset, gap, cross, pad) = (16.0, 9.6, min(152.0, 0.38 * least), min(80.0, 0.2 * least))
   if width <= height { return :at_bottom((inset + cross) * scale) }

@@ -1,4 +1,4 @@
-// The stick figure's joints. It's drawn facing right, with its feet at the origin.
+// The runner's joints. They're drawn facing right, with their feet at the origin.
 import math { pi }
 import ../rules/runner { Runner }
 import ./pen { Spot, path_through, spot_of }
@@ -31,19 +31,19 @@ const leaping = Pose {
   wind: 1.0,
 }
 
-pub fn Pose.of(figure: Runner) -> Pose {
-  if figure.is_blocked() { return pushing }
-  :on_beam(footing) = figure.stance else return leaping
+pub fn Pose.of(runner: Runner) -> Pose {
+  if runner.is_blocked() { return pushing }
+  :on_beam(footing) = runner.stance else return leaping
   if footing.speed == 0 { return standing }
 
   // The stride follows the distance and not the time, so the feet keep pace with the beam.
   at = spot_of(footing.point())
   if footing.beam.axis == :post { return climbing(at.y / 12.0) }
-  running(at.x * F64(figure.facing) / 15.0, effort: min(1.0, F64(footing.speed.abs()) / 60.0))
+  running(at.x * F64(runner.facing) / 15.0, effort: min(1.0, F64(footing.speed.abs()) / 60.0))
 }
 
-pub proof fn a_flip_moves_no_limb(figure: Runner) {
-  claim identical(Pose.of(figure.flipped()), Pose.of(figure))
+pub proof fn a_flip_moves_no_limb(runner: Runner) {
+  claim identical(Pose.of(runner.flipped()), Pose.of(runner))
 }
 
 fn running(phase: F64, effort: F64) -> Pose {

@@ -7,45 +7,46 @@ import ./pen { Spot, pixels }
 // The eye is this many times as far from the middle as the farthest corner is.
 const eye_distance = 3.5
 
-// A place in space, in pixels. Unlike a Point's, its x and y don't include the slant of the
+// A point of the solid, in pixels. Unlike a Point's, its x and y don't include the slant of the
 // drawing.
-data Place { x: F64, y: F64, z: F64 }
+data Vertex { x: F64, y: F64, z: F64 }
 
-fn place_of(point: Point, reading: Reading) -> Place {
+fn vertex_of(point: Point, reading: Reading) -> Vertex {
   depth = pixels(point.depth)
-  Place {
+  Vertex {
     x: pixels(point.x) - slant_x * depth,
     y: pixels(point.y) - slant_y * depth,
     z: pixels(reading.convert(point).depth),
   }
 }
 
-fn Place.distance(self, to: Place) -> F64 { (to.x - @x).hypot(to.y - @y).hypot(to.z - @z) }
+fn Vertex.distance(self, to: Vertex) -> F64 { (to.x - @x).hypot(to.y - @y).hypot(to.z - @z) }
 
 // `solidity` goes from 0, for the flat drawing, to 1, for true perspective. Angles are in radians.
 pub data Angle { yaw: F64 = 0.0, pitch: F64 = 0.0, solidity: F64 = 0.0 }
 
-pub type Turntable { reading: Reading, middle: Place, radius: F64 }
+pub type Turntable { reading: Reading, middle: Vertex, radius: F64 }
 
 pub fn Turntable.new(course: Level, reading: Reading) -> Turntable {
-  places = course.blocks.flat_map(cubes => cubes.outer_corners()).map(it => place_of(it, reading))
-  count = F64(places.size)
-  middle = Place {
-    x: places.sum(it => it.x) / count,
-    y: places.sum(it => it.y) / count,
-    z: places.sum(it => it.z) / count,
+  vertices =
+    course.blocks.flat_map(cubes => cubes.outer_corners()).map(it => vertex_of(it, reading))
+  count = F64(vertices.size)
+  middle = Vertex {
+    x: vertices.sum(it => it.x) / count,
+    y: vertices.sum(it => it.y) / count,
+    z: vertices.sum(it => it.z) / count,
   }
 
   var radius = 1.0
-  for place in places { radius = max(radius, middle.distance(place)) }
+  for vertex in vertices { radius = max(radius, middle.distance(vertex)) }
   Turntable { reading, middle, radius }
 }
 
 // `point` has its depth from before any flip.
 pub fn Turntable.project(self, point: Point, angle: Angle) -> Spot {
-  place = place_of(point, @reading)
-  (x, swung_z) = rotate(place.x - @middle.x, place.z - @middle.z, angle.yaw)
-  (y, z) = rotate(place.y - @middle.y, swung_z, angle.pitch)
+  vertex = vertex_of(point, @reading)
+  (x, swung_z) = rotate(vertex.x - @middle.x, vertex.z - @middle.z, angle.yaw)
+  (y, z) = rotate(vertex.y - @middle.y, swung_z, angle.pitch)
   scale = 1.0 / (1.0 + angle.solidity * z / (eye_distance * @radius))
 
   // The drawing's slant fades as the perspective comes in. It leans the other way after a flip.

@@ -14,7 +14,7 @@ test "before it turns, the solid looks exactly like the drawing, in either readi
 test "the solid is made of true cubes, in either reading" {
   reading = each(Reading.from_above, Reading.from_below)
   for beam in levels.all[0].beams() {
-    (from, to) = (place_of(beam.start, reading), place_of(beam.end(), reading))
+    (from, to) = (vertex_of(beam.start, reading), vertex_of(beam.end(), reading))
     lengths =
       [to.x - from.x, to.y - from.y, to.z - from.z].map(it => it.abs().round().to_int() else -1)
     expect lengths.sorted() == [0, 0, 160]

@@ -1,4 +1,4 @@
-// One attempt at a level, from its start to its exit.
+// One attempt at a level, from its start to its door.
 import ./footing { Footing }
 import ./level { Level }
 import ./runner { Runner, is_fair_move, is_fair_tick }
@@ -59,7 +59,7 @@ pub type Attempt {
   // The route changes depth only along a ramp or by a leap, and ends at the door.
   claim @route.is_fair(@level.beams())
   claim if @is_finished {
-    @route.tip() == @level.exit
+    @route.tip() == @level.door
   } else {
     @route.leads_to(@runner.stance.converted(@reading))
   }
@@ -193,7 +193,7 @@ pub fn Attempt.tick(edit self, push: Steering) -> Happening? {
   }
 
   claim if not is_paused and result != :fell and result != :found_spark {
-    (result == :finished) == is_in_doorway(@runner.point(), @level.exit)
+    (result == :finished) == is_in_doorway(@runner.point(), @level.door)
   }
 
   // Only a fall starts a rest, which runs out.
@@ -292,9 +292,9 @@ fn Attempt.meet_level(edit self) -> Happening? {
     return :found_spark
   }
 
-  if is_at_door(feet, @level.exit) {
+  if is_at_door(feet, @level.door) {
     @is_finished = true
-    @route.finish(@runner.stance.converted(@reading), @level.exit, proof_only(@level.beams()))
+    @route.finish(@runner.stance.converted(@reading), @level.door, proof_only(@level.beams()))
     return :finished
   }
 

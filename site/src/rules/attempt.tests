@@ -10,7 +10,7 @@ const course = Level {
   name: "Test",
   blocks: [pair],
   start: pair.corner(0, 0, 0),
-  exit: pair.corner(2, 0, 0),
+  door: pair.corner(2, 0, 0),
   sparks: [Point.from_pixels(150, 20), Point.from_pixels(150, 120)],
 }
 
@@ -30,7 +30,7 @@ test "the clock waits for the first move" {
   expect attempt.hold(5, Steering {}) == [:jumped] and attempt.ticks == 5
 }
 
-test "the runner finds the spark on the way, and everything stops at the exit" {
+test "the runner finds the spark on the way, and everything stops at the door" {
   var attempt = Attempt(course)
   expect attempt.hold(600, right) == [:found_spark, :finished]
   expect attempt.sparks_left == [Point.from_pixels(150, 120)]
@@ -62,7 +62,7 @@ test "the route leaves out a fall" {
 }
 
 test "a fall keeps the route as far as the rail that the runner comes back to" {
-  var attempt = Attempt(Level { ..course, exit: pair.corner(0, 1, 1) })
+  var attempt = Attempt(Level { ..course, door: pair.corner(0, 1, 1) })
   while attempt.falls == 0 { _ = attempt.tick(right) }
   expect attempt.route.meters_on_paper().is_near(130.0 / 160.0 * 7.0, 0.65)
 }
@@ -110,16 +110,16 @@ test "the route keeps its depth up to the foot of a ramp" {
 }
 
 test "a jump into a door at the same depth isn't a leap" {
-  var attempt = Attempt(Level { ..course, exit: Point.from_pixels(30, 100, depth: 160) })
+  var attempt = Attempt(Level { ..course, door: Point.from_pixels(30, 100, depth: 160) })
   attempt.ask_to_jump()
   expect attempt.hold(60, Steering {}) == [:jumped, :finished]
   expect attempt.route.leaps() == []
 }
 
 test "a run into a door that only looks as if it's on the runner's rail is a leap" {
-  var attempt = Attempt(Level { ..course, exit: Point.from_pixels(320, 0, depth: 800) })
+  var attempt = Attempt(Level { ..course, door: Point.from_pixels(320, 0, depth: 800) })
   expect attempt.hold(200, right).last() == :finished
-  expect attempt.route.leaps() == [[course.exit, attempt.level.exit]]
+  expect attempt.route.leaps() == [[course.door, attempt.level.door]]
 }
 
 // Lets go of the keys for two seconds. Returns the greatest height of the feet and their last, in
@@ -209,7 +209,7 @@ test "a jump through the top of figure 2's door goes in" {
 // Whether a door takes a runner who stands this many pixels to the right of its middle, and above
 // its sill.
 fn goes_in(across: Int, up: Int) -> Bool {
-  var attempt = Attempt(Level { ..course, exit: Point.from_pixels(30 - across, -up, depth: 800) })
+  var attempt = Attempt(Level { ..course, door: Point.from_pixels(30 - across, -up, depth: 800) })
   attempt.tick(Steering { y: -1 }) == :finished
 }
 

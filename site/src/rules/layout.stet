@@ -133,7 +133,7 @@ pub fn Layout.level(self, name: Str) -> Level? {
     name,
     blocks: @blocks.sorted_by(it => (it.x, it.y, it.layer, it.wide, it.high, it.deep)),
     start: @point_at(try @start),
-    exit: @point_at(try @door),
+    door: @point_at(try @door),
     sparks: @sparks.sorted_by(it => (it.x, it.y)).map(it => it.point()),
   }
 }
@@ -148,6 +148,6 @@ pub fn Layout.of(course: Level) -> Layout {
   Layout {
     ..bare,
     start: bare.find_corner(:start, course.start),
-    door: bare.find_corner(:door, course.exit),
+    door: bare.find_corner(:door, course.door),
   }
 }

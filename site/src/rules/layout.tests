@@ -12,7 +12,7 @@ fn limit_broken_by(cubes: Block) -> Refusal? { Layout { blocks: [cubes] }.broken
 
 test "Plank starts on its front bottom left rail, and has its door at (480, 0)" {
   course = plank.level("Plank") else panic("no level")
-  expect (course.start, course.exit) == (Point.from_pixels(0, 0), Point.from_pixels(480, 0))
+  expect (course.start, course.door) == (Point.from_pixels(0, 0), Point.from_pixels(480, 0))
 }
 
 test "each limit can be reached, and not passed" {
@@ -49,7 +49,7 @@ test "the layout of each of the eight keeps the limits, and all but its hints" {
   course = levels.all[each(0..levels.all.size)]
   copied = Layout.of(course).level(course.name) else panic("no level")
   expect Layout.of(course).broken_limit() is none
-  expect (copied.start, copied.exit) == (course.start, course.exit)
+  expect (copied.start, copied.door) == (course.start, course.door)
   expect Set.of(copied.blocks) == Set.of(course.blocks)
   expect Set.of(copied.sparks) == Set.of(course.sparks)
   expect copied.notes == [] and copied.solution == []

@@ -1,4 +1,5 @@
-// What a level is made of. Its depths are those that it has before any flip.
+// A level is what an attempt plays: one of the eight, or what a player's Figure is turned into. Its
+// depths are those that it has before any flip.
 import ./block { Block }
 import ./pilot { Cue }
 import ./space { Beam, Point, are_regular, units_per_pixel }
@@ -6,12 +7,12 @@ import ./space { Beam, Point, are_regular, units_per_pixel }
 // A line of advice that's written on the page, centered on x. Its place is in pixels.
 pub data Note { x: Int, y: Int, text: Text }
 
-// `start` is the left corner of the rail that the runner starts on, and `exit` is a corner too.
+// `start` is the left corner of the rail that the runner starts on, and `door` is a corner too.
 pub data Level {
   name: Text,
   blocks: List<Block>,
   start: Point,
-  exit: Point,
+  door: Point,
   sparks: List<Point> = [],
   notes: List<Note> = [],
   solution: List<Cue> = [],

@@ -1,4 +1,4 @@
-// The levels, which the page calls figures. levels.tests has the rules that a new one must keep.
+// The eight levels that come with the game. levels.tests has the rules that a new one must keep.
 import ./block { Block }
 import ./level { Level, Note }
 import ./space { Point }
@@ -16,7 +16,7 @@ fn underpass() -> Level {
     name: "The Underpass",
     blocks: [first, last, Block { x: 868, y: -20, layer: 2 }],
     start: first.corner(0, 0, 1),
-    exit: last.corner(3, 0, 1),
+    door: last.corner(3, 0, 1),
     sparks: [spark(430, 72), spark(610, 150), spark(1060, 84)],
     notes: [
       Note { x: 250, y: -50, text: "Red is in front of you, and blocks the way." },
@@ -43,7 +43,7 @@ fn downhill() -> Level {
       last,
     ],
     start: first.corner(0, 0, 0),
-    exit: last.corner(3, 0, 1),
+    door: last.corner(3, 0, 1),
     sparks: [spark(600, 146), spark(1240, 166), spark(1980, 336)],
     notes: [
       Note { x: 230, y: -50, text: "A ramp's near end is its low end. Arrows point downhill." },
@@ -67,7 +67,7 @@ fn thin_air() -> Level {
       last,
     ],
     start: first.corner(0, 0, 0),
-    exit: last.corner(1, 0, 1),
+    door: last.corner(1, 0, 1),
     sparks: [spark(720, 124), spark(1560, 166), spark(2512, 184)],
     notes: [
       Note { x: 590, y: -30, text: "In the air, a red post is a wall." },
@@ -93,7 +93,7 @@ fn tower() -> Level {
       last,
     ],
     start: first.corner(0, 0, 1),
-    exit: last.corner(2, 0, 1),
+    door: last.corner(2, 0, 1),
     sparks: [spark(700, 230), spark(700, 470), spark(980, 666)],
     notes: [Note { x: 570, y: -10, text: "Near a corner, hold up to climb its post." }],
     solution: [
@@ -117,7 +117,7 @@ fn slalom() -> Level {
     name: "Slalom",
     blocks: gates + [first, last],
     start: first.corner(0, 0, 0),
-    exit: last.corner(1, 0, 1),
+    door: last.corner(1, 0, 1),
     sparks: [spark(590, 24), spark(1070, 24), spark(2200, 146)],
     notes: [
       Note { x: 550, y: -130, text: "Flip in the gaps, and you need never break your stride." },
@@ -136,7 +136,7 @@ fn chain() -> Level {
     name: "The Broken Chain",
     blocks: links,
     start: links[0].corner(0, 0, 1),
-    exit: links[6].corner(1, 0, 1),
+    door: links[6].corner(1, 0, 1),
     sparks: [spark(496, 104), spark(880, 232), spark(1264, 396)],
     notes: [Note { x: 500, y: -50, text: "No two of these links touch." }],
     solution: [
@@ -160,7 +160,7 @@ fn high_jump() -> Level {
       last,
     ],
     start: first.corner(0, 0, 0),
-    exit: last.corner(2, 0, 1),
+    door: last.corner(2, 0, 1),
     sparks: [spark(560, 192), spark(1370, 354), spark(2262, 536)],
     notes: [Note { x: 230, y: -50, text: "A rush alone won't reach. Jump during it." }],
     solution: [
@@ -186,7 +186,7 @@ fn near_corner() -> Level {
       last,
     ],
     start: first.corner(0, 0, 0),
-    exit: last.corner(0, 0, 1),
+    door: last.corner(0, 0, 1),
     sparks: [spark(1400, 166), spark(1910, 470), spark(910, 574)],
     notes: [Note { x: 200, y: -50, text: "The exit looks so near." }],
     solution: [

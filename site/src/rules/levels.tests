@@ -13,7 +13,7 @@ pub fn play_solution(course: Level) -> Attempt {
   played
 }
 
-test "each level's solution finds all three sparks and the exit, without a fall" {
+test "each level's solution finds all three sparks and the door, without a fall" {
   played = play_solution(all[each(0..all.size)])
   expect (played.is_finished, played.sparks_found(), played.falls) == (true, 3, 0)
 }
@@ -25,13 +25,13 @@ test "each level's solution takes its usual time" {
 test "each level starts on one of its rails and ends at one of its corners" {
   course = all[each(0..all.size)]
   expect course.beams().has(Beam { start: course.start, axis: :rail })
-  expect course.beams().any(beam => beam.has_corner(course.exit))
+  expect course.beams().any(beam => beam.has_corner(course.door))
 }
 
 // A tick that finds a spark doesn't try the door, and each reaches 30 pixels across.
 test "no spark can be found from the doorway, where it could make the runner miss the door" {
   course = all[each(0..all.size)]
-  expect course.sparks.all(it => (it.x - course.exit.x).abs() > 60 * units_per_pixel)
+  expect course.sparks.all(it => (it.x - course.door.x).abs() > 60 * units_per_pixel)
 }
 
 // For each beam that crosses `own`, where it does so and how far behind it is.

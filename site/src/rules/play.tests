@@ -57,7 +57,7 @@ fn tangle(edit rng: random.Rng) -> Level {
   Level {
     name: "Tangle",
     start: blocks[0].corner(0, 0, 0),
-    exit: blocks[1].corner(1, 1, 1),
+    door: blocks[1].corner(1, 1, 1),
     blocks,
   }
 }

@@ -146,15 +146,15 @@ fn Trail.leap(edit self, from_depth: Int, to: Point) {
 }
 
 // The door takes a runner who looks near enough, so it may be at any depth from them.
-pub fn Trail.finish(edit self, stance: Stance, exit: Point, beams: ProofOnly<List<Beam>>) {
+pub fn Trail.finish(edit self, stance: Stance, door: Point, beams: ProofOnly<List<Beam>>) {
   proved require are_regular(beams) and stance.is_among(beams)
   proved require @is_fair(beams) and @leads_to(stance)
-  claim @is_fair(beams) and @tip() == exit and @marks.starts_with(old @marks)
+  claim @is_fair(beams) and @tip() == door and @marks.starts_with(old @marks)
 
   if ramp_under(stance) is not none { @mark(stance.point()) }
   depth = stance.point().depth
-  is_led_there = stance is :on_beam(footing) and footing.beam.has_corner(exit)
-  if is_led_there or depth == exit.depth { @mark(exit) } else { @leap(depth, exit) }
+  is_led_there = stance is :on_beam(footing) and footing.beam.has_corner(door)
+  if is_led_there or depth == door.depth { @mark(door) } else { @leap(depth, door) }
 }
 
 // Forgets the marks that led to a fall.

@@ -14,7 +14,7 @@ import ../rules/layout { Fixture, Layout }
 import ../rules/runner { Runner }
 import ../rules/space { Point }
 import ../workshop
-import ./stage { Body, Dots, Exit, Shading, Spark, Wires }
+import ./stage { Body, Dots, Door, Shading, Spark, Wires }
 
 pub view Draft() {
   var pointers = Pointers()
@@ -66,7 +66,7 @@ pub view Draft() {
     <Dots/>
     if workshop.selected is some(part) { <Halo built={workshop.built} part={part}/> }
     <Scene built={workshop.built}/>
-    for i, flaw in workshop.flaws key i { <Mark built={workshop.built} flaw={flaw}/> }
+    for i, flaw in workshop.flaws key i { <FlawMark built={workshop.built} flaw={flaw}/> }
     if workshop.selected is :fixture(fixture) {
       <path class="places" d={places_path(workshop.built, fixture)}/>
     }
@@ -119,12 +119,12 @@ view Scene(built: Layout) {
     <Wires sheet={sheet} scaffold={@beams} tone={sheet.tone(@depth)}/>
   }
   <Shading blocks={built.blocks} reading={workshop.reading}/>
-  if built.door is some(at) { <Exit at={built.point_at(at)}/> }
+  if built.door is some(at) { <Door at={built.point_at(at)}/> }
   for i, spark in built.sparks key i { <Spark at={spark.point()} is_found={false}/> }
   if built.start is some(at) {
     footing = start_footing(built, at)
     <g class="start" transform={translate(footing.point())}>
-      <Body figure={Runner { stance: :on_beam(footing) }} ticks={0}/>
+      <Body runner={Runner { stance: :on_beam(footing) }} ticks={0}/>
     </g>
   }
 }
@@ -139,7 +139,7 @@ view Halo(built: Layout, part: Part) {
 }
 
 // A start or a door that's missing has no place on the drawing, so its button is marked.
-view Mark(built: Layout, flaw: Flaw) {
+view FlawMark(built: Layout, flaw: Flaw) {
   match flaw {
     :missing(_) => {}
     :touching(points) => <path class="flaw" d={dots_at(points)}/>

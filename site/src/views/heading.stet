@@ -60,7 +60,7 @@ view OrderIcon(order: Order) {
     }
     :revise => <Icon name={icons.pencil}/>
     :restart => <Icon name={icons.rotate_ccw}/>
-    :choose_level => <Icon name={icons.layout_grid}/>
+    :all_figures => <Icon name={icons.layout_grid}/>
     :mute => <Icon name={if sound.is_muted { icons.volume_x } else { icons.volume_2 }}/>
     :help => <Icon name={icons.circle_question_mark}/>
   }

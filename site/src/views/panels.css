@@ -1,5 +1,5 @@
-.picker, .help, .share { background: var(--paper); color: var(--ink) }
-.picker { width: min(62rem, 94vw); max-width: none }
+.all-figures, .help, .share { background: var(--paper); color: var(--ink) }
+.all-figures { width: min(62rem, 94vw); max-width: none }
 h2 { font: 1.6rem var(--font-heading); outline: none }
 .front { color: var(--front) }
 .behind { color: var(--behind) }

@@ -18,8 +18,8 @@ import ../workshop
 import ./heading { Sparks }
 import ./words { caption, time_text }
 
-pub view LevelPicker() {
-  <Dialog class="picker" aria-label="Figures" on.close={game.close_panel()}>
+pub view AllFigures() {
+  <Dialog class="all-figures" aria-label="Figures" on.close={game.close_panel()}>
     <h2>"Figures"</h2>
     <div class="plates">
       for index, course in levels.all key index {
@@ -105,7 +105,7 @@ action ask_to_delete(id: Text, name: Text) {
   shelf.remove(id)
   if game.chosen == :own(id) {
     game.start_afresh()
-    game.open(:levels)
+    game.open(:all_figures)
   }
 }
 

@@ -78,7 +78,7 @@ view Onward() {
           "Next figure"
         </button>
       } else {
-        <button id="onward" class="primary" disabled={@is_early} on.click={game.open(:levels)}>
+        <button id="onward" class="primary" disabled={@is_early} on.click={game.open(:all_figures)}>
           "The end. See your records"
         </button>
       }

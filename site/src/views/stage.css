@@ -14,7 +14,7 @@
 .corners { stroke: currentColor; stroke-width: calc(var(--thickness) + 6px) }
 .arrows { fill: currentColor; stroke: currentColor; stroke-width: calc(var(--thickness) - 2px); stroke-linejoin: miter }
 
-.door { fill: var(--night); stroke: var(--gold); stroke-width: 4 }
+.arch { fill: var(--night); stroke: var(--gold); stroke-width: 4 }
 .stars { stroke: #fff; stroke-width: 2.5 }
 .beacon { fill: var(--gold); opacity: 0.2; transform-origin: 0 -28px }
 

@@ -33,11 +33,11 @@ pub view Stage(played: Attempt, frame: Frame, is_own: Bool) {
       <Wires sheet={sheet} scaffold={@beams} tone={sheet.tone(@feet.depth)} crossers={@crossers}/>
     }
     <Shading blocks={@course.blocks} reading={played.reading}/>
-    <Exit at={@course.exit}/>
+    <Door at={@course.door}/>
     for i, spark in @course.sparks key (i, spark.x, spark.y) {
       <Spark at={spark} is_found={not played.sparks_left.has(spark)}/>
     }
-    <Figure played={played}/>
+    <RunnerInPlay played={played}/>
   </svg>
 }
 
@@ -91,10 +91,10 @@ view Strokes(sheet: Sheet, tone: Tone, gaps: Str) {
   </g>
 }
 
-pub view Exit(at: Point) {
-  <g class="exit" transform={translate(at)}>
+pub view Door(at: Point) {
+  <g class="door" transform={translate(at)}>
     <circle class="beacon" cy="-28" r="56"/>
-    <path class="door" d="M-20 0V-38a20 20 0 0 1 40 0V0Z"/>
+    <path class="arch" d="M-20 0V-38a20 20 0 0 1 40 0V0Z"/>
     <path class="stars" d="M-8 -40h0M7 -31h0M-4 -17h0M9 -45h0M10 -11h0"/>
   </g>
 }
@@ -105,13 +105,13 @@ pub view Spark(at: Point, is_found: Bool) {
   </g>
 }
 
-view Figure(played: Attempt) {
+view RunnerInPlay(played: Attempt) {
   <g class="runner" transform={translate(played.runner.point())}>
     // A new key starts the ripple's animation again.
     if played.flips + played.falls > 0 {
       <circle key={played.flips + played.falls} class="ripple" r="150"/>
     }
-    <Body figure={played.runner} ticks={played.ticks}/>
+    <Body runner={played.runner} ticks={played.ticks}/>
     if played.runner.is_blocked() {
       <g class="prompt">
         <path d="M-22 -82h44a6 6 0 0 1 6 6v12a6 6 0 0 1 -6 6h-16l-6 7l-6 -7h-16a6 6 0 0 1 -6 -6v-12a6 6 0 0 1 6 -6Z"/>
@@ -121,11 +121,11 @@ view Figure(played: Attempt) {
   </g>
 }
 
-pub view Body(figure: Runner, ticks: Int) {
-  live joints = Pose.of(figure)
+pub view Body(runner: Runner, ticks: Int) {
+  live joints = Pose.of(runner)
 
   <circle class="aura" cy="-24" r="30"/>
-  <g transform="scale({figure.facing} 1)">
+  <g transform="scale({runner.facing} 1)">
     <path class="outline" d={@joints.body_path()}/>
     <circle class="head" cx={@joints.head().x} cy={@joints.head().y} r="6.5"/>
     <path class="body" d={@joints.body_path()}/>

@@ -16,10 +16,10 @@ const placed_parts: List<(Text, Text)> = [
   (".runner .head", "cx"),
   (".runner .head", "cy"),
   (".footprints", "d"),
-  (".exit", "transform"),
-  (".exit + .spark", "transform"),
-  (".exit + .spark + .spark", "transform"),
-  (".exit + .spark + .spark + .spark", "transform"),
+  (".door", "transform"),
+  (".door + .spark", "transform"),
+  (".door + .spark + .spark", "transform"),
+  (".door + .spark + .spark + .spark", "transform"),
 ]
 
 // `layout` is what a flip has to keep, and `depths` is how it shows what's near and what's far.

@@ -1,4 +1,4 @@
-// At the exit, the paper falls away and the scaffold turns, to show the route in three dimensions.
+// At the door, the paper falls away and the scaffold turns, to show the route in three dimensions.
 import math { pi }
 import extra/gestures { Motion, Pointers }
 import ../drawing/camera { Frame }
@@ -95,7 +95,7 @@ pub view Unveiling(played: Attempt, frame: Frame) {
     <path class="bead" d="M{@bead.pair()}h0.01"/>
     <g class="labels" font-size={@wide_shot.frame.height * 20.0 / frame.height} opacity={@turn}>
       <Label text="start" at={@solid.project(played.route.marks[0].at, @angle)}/>
-      <Label text="exit" at={@solid.project(played.level.exit, @angle)}/>
+      <Label text="exit" at={@solid.project(played.level.door, @angle)}/>
     </g>
   </svg>
 }

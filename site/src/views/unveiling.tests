@@ -11,7 +11,7 @@ import ../rules/run { Run, Stretch, level_of, replayed }
 
 with test_tabs
 
-test "at the exit, the same drawing turns, and a leap that was hidden opens out" {
+test "at the door, the same drawing turns, and a leap that was hidden opens out" {
   tab = open_game()
   finish_first_level(tab)
   expect lines_of(tab, ".edges").size == 68 and lines_of(tab, ".edges").has("160 -160 L 320 -160")
@@ -156,7 +156,7 @@ fn terminus(tab: BrowserTab, n: Int) -> Text {
   lines_of(tab, ".terminus:nth-of-type({n})")[0].replace("h0.01", "")
 }
 
-test "after ten minutes of running, the route is drawn from start to exit, with both its leaps" {
+test "after ten minutes of running, the route is drawn from start to door, with both its leaps" {
   set_time_limit(300s)
   tab = open_game()
   finish_after_pacing(tab, 10m)

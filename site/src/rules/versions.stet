@@ -2,31 +2,31 @@
 import extra/undo { History }
 import ./figure { Figure }
 
-pub type Bench { pub readonly current: Figure, history: History<Figure> }
+pub type Versions { pub readonly current: Figure, history: History<Figure> }
 
-pub fn Bench.new(take opened: Figure) -> Bench {
-  Bench { current: opened, history: History<Figure>.new(max_steps: Size.max_items()) }
+pub fn Versions.new(take opened: Figure) -> Versions {
+  Versions { current: opened, history: History<Figure>.new(max_steps: Size.max_items()) }
 }
 
-pub fn Bench.can_undo(self) -> Bool { @history.can_undo() }
+pub fn Versions.can_undo(self) -> Bool { @history.can_undo() }
 
-pub fn Bench.can_redo(self) -> Bool { @history.can_redo() }
+pub fn Versions.can_redo(self) -> Bool { @history.can_redo() }
 
 // A new name or layout is a step, whichever tab it came from. A new run or record isn't.
-pub fn Bench.follow(edit self, take latest: Figure) {
+pub fn Versions.follow(edit self, take latest: Figure) {
   claim @current == latest
 
   if latest.name != @current.name or latest.layout != @current.layout { @history.record(@current) }
   @current = latest
 }
 
-pub fn Bench.undo(edit self) {
+pub fn Versions.undo(edit self) {
   var version = @current
   @history.undo(edit version)
   @current.go_to(version)
 }
 
-pub fn Bench.redo(edit self) {
+pub fn Versions.redo(edit self) {
   var version = @current
   @history.redo(edit version)
   @current.go_to(version)

@@ -3,7 +3,7 @@ import ./figure { finished_plank, play }
 import ./layout { plank, plank_block }
 import ./run { plank_run_of, right_for }
 
-fn Bench.make(edit self, change: fn(edit Figure)) {
+fn Versions.make(edit self, change: fn(edit Figure)) {
   var latest = @current
   change(edit latest)
   @follow(latest)
@@ -18,7 +18,7 @@ fn Figure.call(edit self, name: Str) {
 }
 
 test "Undo brings back the run and the record, and Redo those that were made after the change" {
-  var opened = Bench(finished_plank())
+  var opened = Versions(finished_plank())
   expect not opened.can_undo() and not opened.can_redo()
   opened.make(it => it.move_to(1))
   opened.make(it => play(edit it, plank_run_of(200)))
@@ -30,7 +30,7 @@ test "Undo brings back the run and the record, and Redo those that were made aft
 }
 
 test "undoing or redoing a new name keeps a run that was made since" {
-  var opened = Bench(Figure("Plank", plank))
+  var opened = Versions(Figure("Plank", plank))
   opened.make(it => it.call("Board"))
   opened.make(it => play(edit it, plank_run_of(200)))
   opened.undo()
@@ -42,7 +42,7 @@ test "undoing or redoing a new name keeps a run that was made since" {
 }
 
 test "Undo goes all the way back, however many changes there have been" {
-  var opened = Bench(finished_plank())
+  var opened = Versions(finished_plank())
   for x in 1..=3000 { opened.make(it => it.move_to(x)) }
   for _ in 1..=3000 { opened.undo() }
   expect opened.current == finished_plank() and not opened.can_undo()
@@ -53,7 +53,7 @@ type Deed = move(Few) | rename(Few) | play(Few) | undo | redo
 
 // The model has a list of versions, and each layout in it has a number that its best time goes by.
 test "any changes, trial runs, Undos and Redos agree with a plain model" (deeds: List<Deed>) {
-  var opened = Bench(Figure("0", plank))
+  var opened = Versions(Figure("0", plank))
   var versions: List<(Int, Int, Int)> = [(0, 0, 0)], at = 0, times = Map<Int, Int>()
   for number, deed in deeds {
     (name, x, edition) = versions[at]

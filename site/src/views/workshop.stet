@@ -17,7 +17,7 @@ pub view Workshop() {
         class="name"
         aria-label="Name"
         autocomplete="off"
-        value={workshop.bench.current.name}
+        value={workshop.versions.current.name}
         on.change={workshop.rename(value)}
       />
       <div class="edits">
@@ -37,7 +37,7 @@ pub view Workshop() {
         <ToolButton tool={:play} icon={icons.footprints} words="Play" class="primary"/>
       </div>
       <div class="ways-out">
-        <ToolButton tool={:choose_level} icon={icons.layout_grid} class="ghost icon"/>
+        <ToolButton tool={:all_figures} icon={icons.layout_grid} class="ghost icon"/>
         <ToolButton tool={:help} icon={icons.circle_question_mark} class="ghost icon"/>
       </div>
     </header>
