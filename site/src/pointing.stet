@@ -1,6 +1,7 @@
 // What a mouse or a finger does to the parts on the workshop's drawing.
+import ./drawing/dragging { Handle, dragged, handles_of }
 import ./drawing/pen { Spot }
-import ./drawing/picking { Handle, covers, dragged, handles_of, parts_under, tapped }
+import ./drawing/picking { covers, parts_under, tapped }
 import ./rules/changes { Change, Part, changed }
 import ./rules/layout { Layout }
 import ./workshop

@@ -3,9 +3,9 @@ import extra/gestures
 import widgets/shortcuts { Command, Keys, Listener }
 import ./commands { in_latin }
 import ./drawing/camera { Frame }
-import ./drawing/picking { next_after }
 import ./game
 import ./rules/changes { parts_of }
+import ./rules/cycle { next_after }
 import ./rules/measures { Measure }
 import ./sharing
 import ./workshop

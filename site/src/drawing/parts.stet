@@ -1,10 +1,10 @@
-// Where the parts of a layout are drawn.
+// Where the parts of a layout are drawn, and the dots that the start and the door can go to.
 import ../rules/attempt { first_step }
 import ../rules/changes { Part, parts_of }
 import ../rules/footing { Footing }
 import ../rules/layout { Corner, Fixture, Layout }
 import ../rules/space { Beam, Point }
-import ./pen { Spot, spot_of }
+import ./pen { Spot, spot_of, whole }
 
 pub fn start_footing(built: Layout, at: Corner) -> Footing {
   Footing { beam: Beam { start: built.point_at(at), axis: :rail }, step: first_step }
@@ -31,4 +31,20 @@ pub fn all_points_of(built: Layout) -> List<Point> {
 // The middle of the runner, the door or a spark, as it's drawn.
 pub fn middle_of(built: Layout, part: Part) -> Spot {
   spot_of(points_of(built, part)[0]).moved(0.0, if part is :fixture(_) { -26.0 } else { 0.0 })
+}
+
+// The corners whose dots are nearest to a spot. They're all drawn at one place, and each is at
+// another depth. The fixture's own corner stands for any that share its point.
+pub fn corners_nearest(built: Layout, fixture: Fixture, spot: Spot) -> List<Corner> {
+  own = built.corner_of(fixture) else return []
+  all = [own] + built.corners_for(fixture).sorted_by(at => at.block != own.block)
+  nearest = all.min_by(at => whole(spot_of(foot_of(built, fixture, at)).distance(spot))) else own
+  var found = List<Corner>()
+  for at in all {
+    point = built.point_at(at)
+    is_new = not found.any(it => built.point_at(it) == point)
+    if is_new and point.overlaps(built.point_at(nearest)) { found.push(at) }
+  }
+
+  found.sorted_by(at => built.point_at(at).depth)
 }

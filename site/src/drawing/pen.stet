@@ -19,6 +19,14 @@ pub fn Spot.toward(self, other: Spot, share: F64) -> Spot {
 
 pub fn Spot.distance(self, other: Spot) -> F64 { (other.x - @x).hypot(other.y - @y) }
 
+// How far along the line from `start` to `end` a spot is, where 1 is at the end.
+pub fn share_along(start: Spot, end: Spot, spot: Spot) -> F64 {
+  (x, y) = (end.x - start.x, end.y - start.y)
+  ((spot.x - start.x) * x + (spot.y - start.y) * y) / (x * x + y * y)
+}
+
+pub fn whole(number: F64) -> Int { number.round().to_int() else panic("a pointer is nowhere") }
+
 pub fn Spot.pair(self) -> Text { "{@x.round_to(2)} {@y.round_to(2)}" }
 
 pub fn path_through(spots: [Spot]) -> Text {

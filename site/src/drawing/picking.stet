@@ -1,12 +1,12 @@
-// What a pointer on the workshop's drawing is over, and what a tap or a drag would do.
+// What a pointer on the workshop's drawing is over, and what a tap would do.
 // `slack` is how far off the pointer may be, in the page's pixels.
-import ../rules/block { Block, side, slant_x, slant_y }
-import ../rules/changes { Change, Part, parts_of }
-import ../rules/layout { Corner, Fixture, Layout, Place }
-import ../rules/measures { Measure, setting, value_of }
-import ../rules/space { Beam, Point, Reading, units_per_pixel }
-import ./parts { foot_of, middle_of, points_of }
-import ./pen { Spot, spot_of }
+import ../rules/block { side, slant_x, slant_y }
+import ../rules/changes { Part, parts_of }
+import ../rules/cycle { next_after }
+import ../rules/layout { Corner, Fixture, Layout }
+import ../rules/space { Beam, Reading }
+import ./parts { corners_nearest, foot_of, middle_of, points_of }
+import ./pen { Spot, share_along, spot_of, whole }
 
 const marker_radius = 24.0
 
@@ -38,30 +38,6 @@ pub fn covers(built: Layout, part: Part, spot: Spot, slack: F64) -> Bool {
 fn is_beside(beam: Beam, spot: Spot, slack: F64) -> Bool {
   (start, end) = (spot_of(beam.start), spot_of(beam.end()))
   start.toward(end, share_along(start, end, spot).clamp(0.0, 1.0)).distance(spot) <= slack
-}
-
-// How far along the line from `start` to `end` a spot is, where 1 is at the end.
-fn share_along(start: Spot, end: Spot, spot: Spot) -> F64 {
-  (x, y) = (end.x - start.x, end.y - start.y)
-  ((spot.x - start.x) * x + (spot.y - start.y) * y) / (x * x + y * y)
-}
-
-fn whole(number: F64) -> Int { number.round().to_int() else panic("a pointer is nowhere") }
-
-// The corners whose dots are nearest to a spot. They're all drawn at one place, and each is at
-// another depth. The fixture's own corner stands for any that share its point.
-pub fn corners_nearest(built: Layout, fixture: Fixture, spot: Spot) -> List<Corner> {
-  own = built.corner_of(fixture) else return []
-  all = [own] + built.corners_for(fixture).sorted_by(at => at.block != own.block)
-  nearest = all.min_by(at => whole(spot_of(foot_of(built, fixture, at)).distance(spot))) else own
-  var found = List<Corner>()
-  for at in all {
-    point = built.point_at(at)
-    is_new = not found.any(it => built.point_at(it) == point)
-    if is_new and point.overlaps(built.point_at(nearest)) { found.push(at) }
-  }
-
-  found.sorted_by(at => built.point_at(at).depth)
 }
 
 pub type Tap = select(Part?) | put(Fixture, Corner)
@@ -124,87 +100,4 @@ fn is_drawn_at(built: Layout, part: Part, spot: Spot) -> Bool {
     :fixture(:door) => (spot.x - foot.x).abs() <= 22.0 and -2.0 <= foot.y - spot.y <= 60.0
     else => foot.distance(spot) <= 16.0
   }
-}
-
-// After the last item, or one that isn't among them, comes the first.
-pub fn next_after<T: Copy + Equal>(items: [T], item: T?) -> T? {
-  position = items.find_where(it => it == item) else return items.first()
-  items[(position + 1) % items.size]
-}
-
-// A knob that resizes a block. It stands off from `root`, and `unit` is a cube farther out.
-pub data Handle { measure: Measure, root: Spot, unit: Spot, knob: Spot }
-
-pub fn handles_of(cubes: Block, stalk: F64) -> List<Handle> {
-  Block { wide, high, deep, .. } = cubes
-  (top, top_back) = (spot_of(cubes.corner(0, high, deep)), spot_of(cubes.corner(wide, high, deep)))
-  bottom_back = spot_of(cubes.corner(wide, 0, deep))
-  length = F64(side)
-  [
-    (Measure.wide, bottom_back.toward(top_back, 0.5), length, 0.0),
-    (Measure.high, top.toward(top_back, 0.5), 0.0, -length),
-    (Measure.deep, top_back, slant_x * length, -slant_y * length),
-  ].map(((measure, root, x, y)) => {
-    unit = root.moved(x, y)
-    Handle { measure, root, unit, knob: root.toward(unit, stalk / root.distance(unit)) }
-  })
-}
-
-// The change that a drag makes to a part, by its handle or else as a whole.
-pub fn dragged(
-  built: Layout,
-  part: Part,
-  handle: Handle?,
-  from: Spot,
-  to: Spot,
-  slack: F64,
-) -> Change? {
-  (x, y) = (to.x - from.x, to.y - from.y)
-  if handle is some(Handle { measure, root, unit, .. }) {
-    more = whole(share_along(root, unit, root.moved(x, y)))
-    return setting(built, part, measure, (try value_of(built, part, measure)) + more)
-  }
-
-  match part {
-    :block(index) => {
-      cubes = built.blocks[index]
-      :set_block(
-        index,
-        snapped(
-          built,
-          index,
-          Block { ..cubes, x: cubes.x + whole(x), y: cubes.y - whole(y) },
-          slack,
-        ),
-      )
-    }
-    :spark(index) => :set_spark(index, Place {
-      x: built.sparks[index].x + whole(x),
-      y: built.sparks[index].y - whole(y),
-    })
-    :fixture(fixture) => {
-      foot = try points_of(built, part).first()
-      corners = corners_nearest(built, fixture, spot_of(foot).moved(x, y))
-      :put(fixture, try corners.min_by(at => (built.point_at(at).depth - foot.depth).abs()))
-    }
-  }
-}
-
-// Nobody could drag two corners together to the pixel, so one that comes near is pulled in.
-fn snapped(built: Layout, index: Int, cubes: Block, slack: F64) -> Block {
-  own = cubes.outer_corners()
-  for at in built.corners_for(:door) {
-    if at.block == index { continue }
-    target = built.point_at(at)
-    near = own.first_where(
-      it => it.depth == target.depth and spot_of(it).distance(spot_of(target)) <= slack
-    ) else continue
-    return Block {
-      ..cubes,
-      x: cubes.x + (target.x - near.x) / units_per_pixel,
-      y: cubes.y + (target.y - near.y) / units_per_pixel,
-    }
-  }
-
-  cubes
 }
