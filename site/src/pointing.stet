@@ -1,7 +1,7 @@
 // What a mouse or a finger does to the parts on the workshop's drawing.
 import ./drawing/dragging { Handle, dragged, handles_of }
 import ./drawing/pen { Spot }
-import ./drawing/picking { covers, parts_under, tapped }
+import ./drawing/picking { is_near, parts_under, tapped }
 import ./rules/changes { Change, Part, changed }
 import ./rules/layout { Layout }
 import ./workshop
@@ -48,7 +48,7 @@ pub fn press(spot: Spot, slack: F64) {
 }
 
 fn handle_under(part: Part, spot: Spot, slack: F64) -> Handle? {
-  if covers(workshop.built, part, spot, 0.0) { return none }
+  if is_near(workshop.built, part, spot, 0.0) { return none }
   @handles.first_where(it => it.knob.distance(spot) <= slack)
 }
 

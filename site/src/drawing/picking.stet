@@ -1,5 +1,10 @@
 // What a pointer on the workshop's drawing is over, and what a tap would do.
 // `slack` is how far off the pointer may be, in the page's pixels.
+//
+// A pointer can be near a small part, or right on it. It's near within a circle around the part's
+// middle, which grows with the slack, and that's enough to select or drag the part. It's right on
+// the part only where that's drawn, at any zoom, and then even a dot can't take the tap. Neither
+// implies the other: the door's corners stick out of the circle when there's little slack.
 import ../rules/block { side, slant_x, slant_y }
 import ../rules/changes { Part, parts_of }
 import ../rules/cycle { next_after }
@@ -7,22 +12,27 @@ import ../rules/layout { Corner, Fixture, Layout }
 import ../rules/space { Beam, Reading }
 import ./parts { corners_nearest, foot_of, middle_of, points_of }
 import ./pen { Spot, share_along, spot_of, whole }
+import ./shapes { is_drawn_at }
 
-const marker_radius = 24.0
+// The circle around a small part's middle, before the slack is added.
+const near_radius = 24.0
 
 // The small things come first, then blocks that have a beam there, and of those the nearest.
 pub fn parts_under(built: Layout, reading: Reading, spot: Spot, slack: F64) -> List<Part> {
-  parts_of(built).filter(part => covers(built, part, spot, slack)).sorted_by(part => match part {
+  parts_of(built).filter(part => is_near(built, part, spot, slack)).sorted_by(part => match part {
     :block(index) => (
       if built.blocks[index].beams().any(it => is_beside(it, spot, slack)) { 1 } else { 2 },
       reading.convert(points_of(built, part)[0]).depth,
     )
-    else => (0, whole(middle_of(built, part).distance(spot)))
+    else => (0, whole(gap_to(built, part, spot)))
   })
 }
 
-pub fn covers(built: Layout, part: Part, spot: Spot, slack: F64) -> Bool {
-  :block(index) = part else return middle_of(built, part).distance(spot) <= marker_radius + slack
+// How far a spot is from a small part's middle.
+fn gap_to(built: Layout, part: Part, spot: Spot) -> F64 { middle_of(built, part).distance(spot) }
+
+pub fn is_near(built: Layout, part: Part, spot: Spot, slack: F64) -> Bool {
+  :block(index) = part else return gap_to(built, part, spot) <= near_radius + slack
 
   // A block's outline is its front face, swept back along its ramps.
   cubes = built.blocks[index]
@@ -42,6 +52,7 @@ fn is_beside(beam: Beam, spot: Spot, slack: F64) -> Bool {
 
 pub type Tap = select(Part?) | put(Fixture, Corner)
 
+// The four steps are those that README.md lists under "Selecting and moving".
 // `under` has the parts under the tap, and `is_repeat` says that they were under the last one too.
 pub fn tapped(
   built: Layout,
@@ -57,47 +68,42 @@ pub fn tapped(
       and every part in parts_of(built) { part == selected or not is_drawn_at(built, part, spot) }
   }
 
-  if selected is :fixture(fixture) and tapped_with(built, fixture, spot, slack) is some(tap) {
-    return tap
+  if selected is :fixture(fixture) {
+    own = Part.fixture(fixture)
+    others = parts_of(built)
+      .filter(it => it != own and it is not :block(_))
+      .sorted_by(it => whole(gap_to(built, it, spot)))
+
+    // 1. A tap that's right on a spark or on the other fixture selects that.
+    if others.first_where(it => is_drawn_at(built, it, spot)) is some(part) { return :select(part) }
+
+    // 2. So does a near miss, unless it's nearer to a dot.
+    dot = dot_near(built, fixture, spot, slack)
+    if others.first_where(it => is_near(built, it, spot, slack)) is some(part) {
+      is_nearer_dot = dot is some(Dot { gap, .. }) and gap < gap_to(built, part, spot)
+      if not is_nearer_dot { return :select(part) }
+    }
+
+    // 3. A tap near a dot moves the fixture there, unless it's on the fixture and nearer its
+    //    middle.
+    if dot is some(Dot { corner, gap }) {
+      is_on_itself = is_drawn_at(built, own, spot) and gap_to(built, own, spot) < gap
+      if not is_on_itself { return :put(fixture, corner) }
+    }
   }
 
+  // 4. Any other tap selects the first thing under it, and another there selects the next.
   :select(next_after(under, if is_repeat or under.first() == selected { selected } else { none }))
 }
 
-// While the start or the door is selected, a dot shows each place where it could go. A tap that's
-// right on another part is for that, and a near miss is for whichever is nearer.
-fn tapped_with(built: Layout, fixture: Fixture, spot: Spot, slack: F64) -> Tap? {
-  own = Part.fixture(fixture)
-  others = parts_of(built)
-    .filter(it => it != own and it is not :block(_))
-    .sorted_by(it => whole(middle_of(built, it).distance(spot)))
-  if others.first_where(it => is_drawn_at(built, it, spot)) is some(part) { return :select(part) }
+// A gold dot, with how far the tap is from it.
+data Dot { corner: Corner, gap: F64 }
 
-  near = others.first_where(it => covers(built, it, spot, slack))
-  at = dot_under(built, fixture, spot, slack) else return Tap.select(try near)
-  gap = spot_of(foot_of(built, fixture, at)).distance(spot)
-  if near is some(part) and middle_of(built, part).distance(spot) <= gap { return :select(part) }
-
-  // Tapping the selected one again shouldn't send it to a dot that it happens to stand near.
-  if is_drawn_at(built, own, spot) and middle_of(built, own).distance(spot) < gap { return none }
-  :put(fixture, at)
-}
-
-// The corner that a tap on a dot would send the fixture to, if that's not where it is.
-fn dot_under(built: Layout, fixture: Fixture, spot: Spot, slack: F64) -> Corner? {
+// The dot that a tap could send the fixture to, if that's not where it is. Of several that are
+// drawn at one place, it's the next in depth.
+fn dot_near(built: Layout, fixture: Fixture, spot: Spot, slack: F64) -> Dot? {
   own = built.corner_of(fixture)
-  next = try next_after(corners_nearest(built, fixture, spot), own)
-  is_on_dot = spot_of(foot_of(built, fixture, next)).distance(spot) <= slack
-  if is_on_dot and next != own { next } else { none }
-}
-
-// Whether a spot is right on the runner's glow, the door or a spark, as the stage draws them.
-fn is_drawn_at(built: Layout, part: Part, spot: Spot) -> Bool {
-  if part is :block(_) { return false }
-  foot = spot_of(points_of(built, part)[0])
-  match part {
-    :fixture(:start) => foot.moved(0.0, -24.0).distance(spot) <= 30.0
-    :fixture(:door) => (spot.x - foot.x).abs() <= 22.0 and -2.0 <= foot.y - spot.y <= 60.0
-    else => foot.distance(spot) <= 16.0
-  }
+  corner = try next_after(corners_nearest(built, fixture, spot), own)
+  gap = spot_of(foot_of(built, fixture, corner)).distance(spot)
+  if gap <= slack and corner != own { Dot { corner, gap } } else { none }
 }

@@ -3,6 +3,7 @@ import ../drawing/camera { Frame, stretched_to }
 import ../drawing/faces { visible_faces }
 import ../drawing/pen { path_of_beams, path_through, spot_of, translate }
 import ../drawing/pose { Pose }
+import ../drawing/shapes { arch_path, glow_center, glow_radius, spark_path }
 import ../drawing/sheets { Sheet, Tone, junction_near, stack }
 import ../rules/attempt { Attempt }
 import ../rules/block { Block }
@@ -94,14 +95,14 @@ view Strokes(sheet: Sheet, tone: Tone, gaps: Str) {
 pub view Door(at: Point) {
   <g class="door" transform={translate(at)}>
     <circle class="beacon" cy="-28" r="56"/>
-    <path class="arch" d="M-20 0V-38a20 20 0 0 1 40 0V0Z"/>
+    <path class="arch" d={arch_path()}/>
     <path class="stars" d="M-8 -40h0M7 -31h0M-4 -17h0M9 -45h0M10 -11h0"/>
   </g>
 }
 
 pub view Spark(at: Point, is_found: Bool) {
   <g class="spark" class.found={is_found} transform={translate(at)}>
-    <path d="M0 -14Q2 -2 14 0Q2 2 0 14Q-2 2 -14 0Q-2 -2 0 -14Z"/>
+    <path d={spark_path()}/>
   </g>
 }
 
@@ -124,7 +125,7 @@ view RunnerInPlay(played: Attempt) {
 pub view Body(runner: Runner, ticks: Int) {
   live joints = Pose.of(runner)
 
-  <circle class="aura" cy="-24" r="30"/>
+  <circle class="aura" cy={glow_center.y} r={glow_radius}/>
   <g transform="scale({runner.facing} 1)">
     <path class="outline" d={@joints.body_path()}/>
     <circle class="head" cx={@joints.head().x} cy={@joints.head().y} r="6.5"/>
