@@ -26,7 +26,7 @@ live held: Grip? = if @grip?.base == workshop.versions.current.layout { @grip } 
 pub live preview: Layout? = @held?.latest.map(it => it.1)
 
 pub live handles: List<Handle> = if workshop.selected is :block(index) {
-  handles_of(workshop.built.blocks[index], 0.045 * workshop.shot.frame.width)
+  handles_of(workshop.built.blocks[index], 0.045 * workshop.shot.extent.width)
 } else {
   []
 }

@@ -2,7 +2,6 @@
 import extra/gestures
 import widgets/shortcuts { Command, Keys, Listener }
 import ./commands { in_latin }
-import ./drawing/camera { Frame }
 import ./game
 import ./rules/changes { parts_of }
 import ./rules/cycle { next_after }
@@ -85,9 +84,10 @@ fn nudge(key: KeyEvent) -> Bool {
 
 // These keys are the drawing's even while a button has the focus, since they mean nothing to that.
 fn look(key: KeyEvent) -> Bool {
-  Frame { width, height, .. } = workshop.shot.frame
-  motion = gestures.key(KeyEvent { ..key, target_is_self: true }, width, height) else return false
-  if key.key == "0" { workshop.zoom(0.0) } else { workshop.look(motion, Frame { width, height }) }
+  extent = workshop.shot.extent
+  motion = gestures.key(KeyEvent { ..key, target_is_self: true }, extent.width, extent.height)
+    else return false
+  if key.key == "0" { workshop.zoom(0.0) } else { workshop.look(motion, extent) }
   true
 }
 

@@ -1,9 +1,9 @@
 // The figure that's being worked on, and how the player is looking at it.
 import extra/gestures { Motion }
 import widgets/toasts
-import ./drawing/camera { Frame }
 import ./drawing/lens
 import ./drawing/parts { all_points_of, points_of }
+import ./drawing/shot { Extent }
 import ./game
 import ./pointing
 import ./rules/versions { Versions }
@@ -127,12 +127,12 @@ fn show_all() {
   @shot = lens.fitted(if points.is_empty() { first_room } else { points })
 }
 
-pub fn look(motion: Motion, drawing: Frame) { @shot = lens.following(@shot, drawing, motion) }
+pub fn look(motion: Motion, drawing: Extent) { @shot = lens.following(@shot, drawing, motion) }
 
 // A scale of 0 shows the whole figure.
 pub fn zoom(scale: F64) {
   if scale == 0.0 { return show_all() }
-  look(Motion { x: 0.5, y: 0.5, scale }, Frame { width: 1.0, height: 1.0 })
+  look(Motion { x: 0.5, y: 0.5, scale }, Extent { width: 1.0, height: 1.0 })
 }
 
 pub fn show(points: [Point]) { @shot = lens.showing(@shot, points) }

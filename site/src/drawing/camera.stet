@@ -2,7 +2,8 @@
 // easing, so nothing is still drifting when the player flips.
 import ../rules/level { Bounds }
 import ../rules/space { Point, units_per_pixel }
-import ./pen { Spot, pixels, spot_of }
+import ./pen { Spot, pixels }
+import ./shot { Extent, Shot }
 
 const least_width = 720.0
 const least_height = 720.0
@@ -20,15 +21,14 @@ pub type PadStrips = absent | at_sides(left: F64, right: F64) | at_bottom(height
 
 // The size of the window, how far down it the heading comes, and where the pads are, in the
 // drawing's pixels.
-pub data Frame { width: F64, height: F64, heading: F64 = 0.0, pads: PadStrips = :absent }
+pub data Frame { extent: Extent, heading: F64, pads: PadStrips }
 
 pub fn Frame.of_window(width: Int, height: Int, has_pads: Bool = false) -> Frame {
   shape = F64(max(width, 1)) / F64(max(height, 1))
   shown_height = max(least_height, least_width / shape)
   scale = shown_height / F64(max(height, 1))
   Frame {
-    width: shown_height * shape,
-    height: shown_height,
+    extent: Extent { width: shown_height * shape, height: shown_height },
     heading: min(heading_height(width, height) * scale, shown_height / 2.0),
     pads: if has_pads { pads_in(width, height, scale) } else { :absent },
   }
@@ -57,20 +57,12 @@ fn pads_in(width: Int, height: Int, scale: F64) -> PadStrips {
   :at_sides((inset + cross) * scale, (inset + gap + 2.0 * pad) * scale)
 }
 
-// The part of the drawing that fills the window.
-pub data Shot { center: Spot, frame: Frame }
-
-pub fn Shot.view_box(self) -> Text {
-  corner = @center.moved(-@frame.width / 2.0, -@frame.height / 2.0)
-  "{corner.pair()} {@frame.width.round_to(2)} {@frame.height.round_to(2)}"
-}
-
 pub fn Frame.follow(self, runner: Spot, bounds: Bounds) -> Shot {
   (left, right) = (pixels(bounds.left), pixels(bounds.right))
   (top, bottom) = (pixels(-bounds.top), pixels(-bounds.bottom))
   middle = Spot { x: (left + right) / 2.0, y: (top + bottom) / 2.0 }
-  x_room = max(0.0, (right - left - @width) / 2.0 + side_margin)
-  y_room = max(0.0, (bottom - top - @height) / 2.0 + top_margin)
+  x_room = max(0.0, (right - left - @extent.width) / 2.0 + side_margin)
+  y_room = max(0.0, (bottom - top - @extent.height) / 2.0 + top_margin)
 
   // The camera rises less than the runner does, so that a jump doesn't shake the picture.
   rise = ((runner.y - middle.y) / (bottom - middle.y)).clamp(-1.0, 1.0)
@@ -80,19 +72,19 @@ pub fn Frame.follow(self, runner: Spot, bounds: Bounds) -> Shot {
   match @pads {
     :absent => {}
     :at_sides(left_strip, right_strip) => {
-      center.x = max(center.x, runner.x + runner_side + right_strip - @width / 2.0)
-      center.x = min(center.x, runner.x - runner_side - left_strip + @width / 2.0)
+      center.x = max(center.x, runner.x + runner_side + right_strip - @extent.width / 2.0)
+      center.x = min(center.x, runner.x - runner_side - left_strip + @extent.width / 2.0)
     }
     // The lowest rail clears the pads. That's spread over the scaffold's height, for a jump's sake.
     :at_bottom(strip) => {
-      shortfall = bottom + runner_base + strip - (middle.y + y_room + @height / 2.0)
+      shortfall = bottom + runner_base + strip - (middle.y + y_room + @extent.height / 2.0)
       center.y += max(0.0, shortfall) * (rise + 1.0) / 2.0
     }
   }
 
   // It does the same for the heading.
-  lowest = runner.y - runner_height - @heading + @height / 2.0
-  Shot { center: Spot { ..center, y: min(center.y, lowest) }, frame: self }
+  lowest = runner.y - runner_height - @heading + @extent.height / 2.0
+  Shot { center: Spot { ..center, y: min(center.y, lowest) }, extent: @extent }
 }
 
 // A player's own figure can be tall enough for a fall to go far past its side, or have a spark out
@@ -104,35 +96,4 @@ pub fn stretched_to(bounds: Bounds, feet: Point) -> Bounds {
     left: min(bounds.left, feet.x + leeway),
     right: max(bounds.right, feet.x - leeway),
   }
-}
-
-// At a zoom of 1, this shows all of the spots in the part of the window that's above the results.
-pub fn Frame.fit(self, spots: [Spot], zoom: F64) -> Shot {
-  (low, high) = extremes(spots)
-  scale = max((high.x - low.x) / (0.88 * @width), (high.y - low.y) / (0.58 * @height)) / zoom
-  frame = Frame { width: @width * scale, height: @height * scale }
-  Shot { center: low.toward(high, 0.5).moved(0.0, 0.07 * frame.height), frame }
-}
-
-// The least that shows all of some points, with a margin. With none, it shows the origin.
-pub fn Shot.around(points: [Point], margin: F64 = 0.0) -> Shot {
-  (low, high) = extremes(points.map(spot_of))
-  frame = Frame { width: high.x - low.x + 2.0 * margin, height: high.y - low.y + 2.0 * margin }
-  Shot { center: low.toward(high, 0.5), frame }
-}
-
-fn extremes(spots: [Spot]) -> (Spot, Spot) {
-  var low = spots.first() else Spot { x: 0.0, y: 0.0 }, high = low
-  for spot in spots {
-    low = Spot { x: min(low.x, spot.x), y: min(low.y, spot.y) }
-    high = Spot { x: max(high.x, spot.x), y: max(high.y, spot.y) }
-  }
-
-  (low, high)
-}
-
-pub fn Shot.toward(self, other: Shot, share: F64) -> Shot {
-  width = @frame.width + (other.frame.width - @frame.width) * share
-  frame = Frame { width, height: width * @frame.height / @frame.width }
-  Shot { center: @center.toward(other.center, share), frame }
 }

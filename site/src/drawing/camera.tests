@@ -1,5 +1,6 @@
 import random
 import ../rules/levels
+import ./pen { spot_of }
 
 test "on a phone or a wide screen, a runner at any corner is in view, with room to jump" {
   course = levels.all[each(0..levels.all.size)]
@@ -8,8 +9,8 @@ test "on a phone or a wide screen, a runner at any corner is in view, with room 
   for beam in course.beams() {
     for runner in [spot_of(beam.start), spot_of(beam.end())] {
       center = frame.follow(runner, course.bounds()).center
-      expect (runner.x - center.x).abs() <= frame.width / 2.0 - 150.0
-      expect (runner.y - center.y).abs() <= frame.height / 2.0 - 150.0
+      expect (runner.x - center.x).abs() <= frame.extent.width / 2.0 - 150.0
+      expect (runner.y - center.y).abs() <= frame.extent.height / 2.0 - 150.0
     }
   }
 }
@@ -21,9 +22,9 @@ test "in any window, the highest jump from any corner stays clear of the heading
   for beam in course.beams() {
     // A jump rises less than 170 pixels, and the runner is 47 tall.
     runner = spot_of(beam.end()).moved(0.0, -170.0)
-    top = frame.follow(runner, course.bounds()).center.y - frame.height / 2.0
-    expect (runner.y - 47.0 - top) * F64(height) / frame.height >= 150.0
-    expect runner.y - top <= frame.height - 150.0
+    top = frame.follow(runner, course.bounds()).center.y - frame.extent.height / 2.0
+    expect (runner.y - 47.0 - top) * F64(height) / frame.extent.height >= 150.0
+    expect runner.y - top <= frame.extent.height - 150.0
   }
 }
 
@@ -44,10 +45,10 @@ fn any_place(edit rng: random.Rng) -> (Bounds, Point) {
 
 // The top left and bottom right of the runner's glow, in the window's own pixels.
 fn runner_on_screen(shot: Shot, feet: Point, width: Int) -> List<Spot> {
-  scale = F64(width) / shot.frame.width
+  scale = F64(width) / shot.extent.width
   [spot_of(feet).moved(-30.0, -54.0), spot_of(feet).moved(30.0, 6.0)].map(it => Spot {
-    x: (it.x - shot.center.x + shot.frame.width / 2.0) * scale,
-    y: (it.y - shot.center.y + shot.frame.height / 2.0) * scale,
+    x: (it.x - shot.center.x + shot.extent.width / 2.0) * scale,
+    y: (it.y - shot.center.y + shot.extent.height / 2.0) * scale,
   })
 }
 
@@ -59,9 +60,10 @@ test "in any figure on any touch screen, the runner is clear of the heading and 
   (width, height) = any_window(edit rng)
   (bounds, feet) = any_place(edit rng)
   scope = if is_own { stretched_to(bounds, feet) } else { bounds }
-  shot = Frame.of_window(width, height, has_pads: true).follow(spot_of(feet), scope)
+  frame = Frame.of_window(width, height, has_pads: true)
+  shot = frame.follow(spot_of(feet), scope)
   [low, high] = runner_on_screen(shot, feet, width) else panic("not two")
-  expect low.y >= shot.frame.heading * F64(width) / shot.frame.width and high.y <= F64(height)
+  expect low.y >= frame.heading * F64(width) / shot.extent.width and high.y <= F64(height)
 
   // These are the sizes in pads.css.
   least = F64(min(width, height))

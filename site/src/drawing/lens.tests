@@ -1,6 +1,6 @@
-const drawings: List<Frame> = [
-  Frame { width: 390.0, height: 400.0 },
-  Frame { width: 1600.0, height: 500.0 },
+const drawings: List<Extent> = [
+  Extent { width: 390.0, height: 400.0 },
+  Extent { width: 1600.0, height: 500.0 },
 ]
 
 test "what's under a gesture stays under it, even at the end of the zoom" {
@@ -9,12 +9,12 @@ test "what's under a gesture stays under it, even at the end of the zoom" {
   after = following(before, drawing, motion)
   (was, now) = (spot_under(before, drawing, 90.0, 100.0), spot_under(after, drawing, 120.0, 90.0))
   expect now.x.is_near(was.x, 0.001) and now.y.is_near(was.y, 0.001)
-  expect least_width <= after.frame.width <= most_width
+  expect least_width <= after.extent.width <= most_width
 }
 
 test "the largest figure fits, without going past the end of the zoom" {
   shot = fitted([Point.from_pixels(-5000, -5000), Point.from_pixels(14_664, 14_648)])
-  expect shot.frame.height >= 19_648.0 and shot.frame.width <= most_width
+  expect shot.extent.height >= 19_648.0 and shot.extent.width <= most_width
 }
 
 test "the view moves only for a part that's out of sight" {

@@ -3,6 +3,7 @@ import ../rules/block { slant_x, slant_y }
 import ../rules/level { Level }
 import ../rules/space { Point, Reading }
 import ./pen { Spot, pixels }
+import ./shot { Extent, Shot }
 
 // The eye is this many times as far from the middle as the farthest corner is.
 const eye_distance = 3.5
@@ -57,4 +58,12 @@ pub fn Turntable.project(self, point: Point, angle: Angle) -> Spot {
 
 fn rotate(a: F64, b: F64, angle: F64) -> (F64, F64) {
   (a * angle.cos() + b * angle.sin(), b * angle.cos() - a * angle.sin())
+}
+
+// At a zoom of 1, this shows all of the spots in the part of the window that's above the results.
+pub fn shot_above_results(spots: [Spot], window: Extent, zoom: F64) -> Shot {
+  Shot { center, extent: needed } = Shot.around_spots(spots)
+  scale = max(needed.width / (0.88 * window.width), needed.height / (0.58 * window.height)) / zoom
+  extent = Extent { width: window.width * scale, height: window.height * scale }
+  Shot { center: center.moved(0.0, 0.07 * extent.height), extent }
 }

@@ -1,11 +1,11 @@
 // The workshop's drawing: the figure as the game would show it, with its flaws marked.
 import extra/gestures { Pointers }
 import extra/zoomable/buttons { Buttons }
-import ../drawing/camera { Frame }
 import ../drawing/lens
 import ../drawing/parts { foot_of, middle_of, points_of, start_footing }
 import ../drawing/pen { Spot, path_of_beams, path_through, spot_of, translate }
 import ../drawing/sheets { stack }
+import ../drawing/shot { Extent }
 import ../game
 import ../pointing
 import ../rules/changes { Part }
@@ -35,7 +35,7 @@ pub view Draft() {
   fn move(pointer: PointerEvent) {
     motion = @pointers.move(pointer) else return
     if pointing.drag(spot_at(pointer), slack_for(pointer)) { return }
-    workshop.look(motion, size_of(pointer))
+    workshop.look(motion, extent_of(pointer))
   }
 
   fn lift(pointer: PointerEvent) {
@@ -61,7 +61,7 @@ pub view Draft() {
       @pointers.cancel(event)
       pointing.let_go()
     }
-    on.wheel.prevent={workshop.look(gestures.wheel(event, always_zooms: true), size_of(event))}
+    on.wheel.prevent={workshop.look(gestures.wheel(event, always_zooms: true), extent_of(event))}
   >
     <Dots/>
     if workshop.selected is some(part) { <Halo built={workshop.built} part={part}/> }
@@ -79,22 +79,22 @@ pub view Draft() {
     }
   </svg>
   <Buttons
-    can_zoom_in={workshop.shot.frame.width > lens.least_width}
-    can_zoom_out={workshop.shot.frame.width < lens.most_width}
+    can_zoom_in={workshop.shot.extent.width > lens.least_width}
+    can_zoom_out={workshop.shot.extent.width < lens.most_width}
     on.zoom={workshop.zoom(value)}
   />
 }
 
-fn size_of(pointer: PointerEvent) -> Frame {
-  Frame { width: pointer.width, height: pointer.height }
+fn extent_of(pointer: PointerEvent) -> Extent {
+  Extent { width: pointer.width, height: pointer.height }
 }
 
 fn spot_at(pointer: PointerEvent) -> Spot {
-  lens.spot_under(workshop.shot, size_of(pointer), pointer.x, pointer.y)
+  lens.spot_under(workshop.shot, extent_of(pointer), pointer.x, pointer.y)
 }
 
 fn slack_for(pointer: PointerEvent) -> F64 {
-  lens.scale_of(workshop.shot, size_of(pointer)) * if pointer.touch { 20.0 } else { 12.0 }
+  lens.scale_of(workshop.shot, extent_of(pointer)) * if pointer.touch { 20.0 } else { 12.0 }
 }
 
 fn places_path(built: Layout, fixture: Fixture) -> Text {

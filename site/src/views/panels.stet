@@ -3,8 +3,8 @@ import icons { Icon }
 import widgets/dialog { Dialog }
 import widgets/shortcuts
 import ../commands
-import ../drawing/camera { Shot }
 import ../drawing/pen { path_of_beams }
+import ../drawing/shot { Shot }
 import ../game { Choice }
 import ../progress
 import ../rules/flaws { flaws_of }

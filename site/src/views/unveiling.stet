@@ -4,7 +4,7 @@ import extra/gestures { Motion, Pointers }
 import ../drawing/camera { Frame }
 import ../drawing/faces { visible_faces }
 import ../drawing/pen { Spot, path_through, spot_of }
-import ../drawing/turntable { Angle, Turntable }
+import ../drawing/turntable { Angle, Turntable, shot_above_results }
 import ../rules/attempt { Attempt }
 import ../rules/level { Level }
 import ../rules/space { Point }
@@ -41,7 +41,11 @@ pub view Unveiling(played: Attempt, frame: Frame) {
   // The bead can stray from a long route that's drawn coarsely, so it's fitted in too.
   live bead = bead_at(played.route, @solid, @angle, @seconds)
   live close_shot = frame.follow(spot_of(played.runner.point()), played.level.bounds())
-  live wide_shot = frame.fit(@points.map(point => @solid.project(point, @angle)) + [@bead], @zoom)
+  live wide_shot = shot_above_results(
+    @points.map(point => @solid.project(point, @angle)) + [@bead],
+    frame.extent,
+    @zoom,
+  )
 
   task keep_turning {
     if Window.matches_media("(prefers-reduced-motion: reduce)") {
@@ -75,7 +79,7 @@ pub view Unveiling(played: Attempt, frame: Frame) {
     aria-label="The scaffold in three dimensions, with your route through it"
     tabindex="0"
     on.keydown={
-      motion = gestures.key(event, frame.width, frame.height) else return
+      motion = gestures.key(event, frame.extent.width, frame.extent.height) else return
       event.prevent_default()
       follow(motion)
     }
@@ -93,7 +97,11 @@ pub view Unveiling(played: Attempt, frame: Frame) {
       angle={@angle}
     />
     <path class="bead" d="M{@bead.pair()}h0.01"/>
-    <g class="labels" font-size={@wide_shot.frame.height * 20.0 / frame.height} opacity={@turn}>
+    <g
+      class="labels"
+      font-size={@wide_shot.extent.height * 20.0 / frame.extent.height}
+      opacity={@turn}
+    >
       <Label text="start" at={@solid.project(played.route.marks[0].at, @angle)}/>
       <Label text="exit" at={@solid.project(played.level.door, @angle)}/>
     </g>
