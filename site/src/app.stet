@@ -4,7 +4,7 @@ import widgets/toasts { ToastList }
 import widgets/tooltips { Tooltips }
 import ./commands
 import ./controls
-import ./drawing/camera { Frame }
+import ./drawing/frame { Frame }
 import ./game
 import ./tools
 import ./views/workshop { Workshop }

@@ -1,14 +1,13 @@
 import random
 import ../rules/levels
-import ./pen { spot_of }
 
 test "on a phone or a wide screen, a runner at any corner is in view, with room to jump" {
   course = levels.all[each(0..levels.all.size)]
   (width, height) = each((390, 800), (844, 390), (1920, 1080), (0, 0))
   frame = Frame.of_window(width, height)
   for beam in course.beams() {
-    for runner in [spot_of(beam.start), spot_of(beam.end())] {
-      center = frame.follow(runner, course.bounds()).center
+    for feet in [beam.start, beam.end()] {
+      (runner, center) = (spot_of(feet), shot_of_runner(frame, feet, course.bounds()).center)
       expect (runner.x - center.x).abs() <= frame.extent.width / 2.0 - 150.0
       expect (runner.y - center.y).abs() <= frame.extent.height / 2.0 - 150.0
     }
@@ -21,8 +20,9 @@ test "in any window, the highest jump from any corner stays clear of the heading
   frame = Frame.of_window(width, height)
   for beam in course.beams() {
     // A jump rises less than 170 pixels, and the runner is 47 tall.
-    runner = spot_of(beam.end()).moved(0.0, -170.0)
-    top = frame.follow(runner, course.bounds()).center.y - frame.extent.height / 2.0
+    feet = Point { ..beam.end(), y: beam.end().y + 170 * 120 }
+    runner = spot_of(feet)
+    top = shot_of_runner(frame, feet, course.bounds()).center.y - frame.extent.height / 2.0
     expect (runner.y - 47.0 - top) * F64(height) / frame.extent.height >= 150.0
     expect runner.y - top <= frame.extent.height - 150.0
   }
@@ -59,9 +59,8 @@ test "in any figure on any touch screen, the runner is clear of the heading and 
   var rng = random.new(seed)
   (width, height) = any_window(edit rng)
   (bounds, feet) = any_place(edit rng)
-  scope = if is_own { stretched_to(bounds, feet) } else { bounds }
   frame = Frame.of_window(width, height, has_pads: true)
-  shot = frame.follow(spot_of(feet), scope)
+  shot = shot_of_runner(frame, feet, bounds, is_own: is_own)
   [low, high] = runner_on_screen(shot, feet, width) else panic("not two")
   expect low.y >= frame.heading * F64(width) / shot.extent.width and high.y <= F64(height)
 
@@ -77,7 +76,7 @@ test "in any figure on any touch screen, the runner is clear of the heading and 
 test "above the pads, the camera rises less than a runner who jumps from the lowest rail" {
   bounds = levels.all[each(0..levels.all.size)].bounds()
   frame = Frame.of_window(360, 640, has_pads: true)
-  feet = Spot { x: 0.0, y: pixels(-bounds.bottom) }
-  (standing, jumping) = (frame.follow(feet, bounds), frame.follow(feet.moved(0.0, -84.0), bounds))
+  standing = shot_of_runner(frame, Point { x: 0, y: bounds.bottom, depth: 0 }, bounds)
+  jumping = shot_of_runner(frame, Point { x: 0, y: bounds.bottom + 84 * 120, depth: 0 }, bounds)
   expect 0.0 <= standing.center.y - jumping.center.y < 0.5 * 84.0
 }

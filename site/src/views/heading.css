@@ -1,3 +1,4 @@
+/* drawing/frame.stet adds up these heights, to keep the runner below the heading. */
 .heading {
   position: absolute;
   inset: 0 0 auto;

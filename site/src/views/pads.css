@@ -1,4 +1,4 @@
-/* drawing/camera.stet has these sizes too, to keep the runner clear of the pads. */
+/* drawing/frame.stet has these sizes too, to keep the runner clear of the pads. */
 .pads { position: absolute; inset: auto 1rem 1rem; display: none; align-items: end; gap: 0.6rem; pointer-events: none }
 .pads > * { pointer-events: auto; touch-action: none; border: 1.5px solid var(--ink); border-radius: 50%; opacity: 0.8 }
 

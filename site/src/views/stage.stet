@@ -1,6 +1,7 @@
 // The level, as a flat drawing.
-import ../drawing/camera { Frame, stretched_to }
+import ../drawing/camera { shot_of_runner }
 import ../drawing/faces { visible_faces }
+import ../drawing/frame { Frame }
 import ../drawing/pen { path_of_beams, path_through, spot_of, translate }
 import ../drawing/pose { Pose }
 import ../drawing/shapes { arch_path, glow_center, glow_radius, spark_path }
@@ -20,11 +21,10 @@ pub view Stage(played: Attempt, frame: Frame, is_own: Bool) {
   live junction = junction_near(played.runner.stance)
   live crossers = @junction.map(it => it.crossers(@beams)) else Map()
   live bounds = @course.bounds()
-  live scope = if is_own { stretched_to(@bounds, @feet) } else { @bounds }
 
   <svg
     class="stage"
-    viewBox={frame.follow(spot_of(@feet), @scope).view_box()}
+    viewBox={shot_of_runner(frame, @feet, @bounds, is_own: is_own).view_box()}
     role="group"
     aria-label="A runner on a scaffold of wire cubes"
   >

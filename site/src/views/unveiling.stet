@@ -1,9 +1,10 @@
 // At the door, the paper falls away and the scaffold turns, to show the route in three dimensions.
 import math { pi }
 import extra/gestures { Motion, Pointers }
-import ../drawing/camera { Frame }
+import ../drawing/camera { shot_of_runner }
 import ../drawing/faces { visible_faces }
-import ../drawing/pen { Spot, path_through, spot_of }
+import ../drawing/frame { Frame }
+import ../drawing/pen { Spot, path_through }
 import ../drawing/turntable { Angle, Turntable, shot_above_results }
 import ../rules/attempt { Attempt }
 import ../rules/level { Level }
@@ -40,7 +41,7 @@ pub view Unveiling(played: Attempt, frame: Frame) {
 
   // The bead can stray from a long route that's drawn coarsely, so it's fitted in too.
   live bead = bead_at(played.route, @solid, @angle, @seconds)
-  live close_shot = frame.follow(spot_of(played.runner.point()), played.level.bounds())
+  live close_shot = shot_of_runner(frame, played.runner.point(), played.level.bounds())
   live wide_shot = shot_above_results(
     @points.map(point => @solid.project(point, @angle)) + [@bead],
     frame.extent,
