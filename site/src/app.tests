@@ -1,5 +1,5 @@
 import test_tabs { BrowserTab, css, wait }
-import ./helpers { build_plank, enter, hold, lines_of, open_game, runner_at }
+import ./helpers { enter, hold, lines_of, open_game, open_plank, runner_at, view_box }
 
 with test_tabs
 
@@ -35,8 +35,7 @@ test "a red post blocks the runner, and after a flip it's blue and lets them by"
 
 // Plays Plank, with some of a fixture's numbers changed and one more cube.
 fn play_plank_with(fixture: Str, numbers: [(Str, Int)], cube: [Int]) -> BrowserTab {
-  tab = open_game()
-  build_plank(tab)
+  tab = open_plank()
   tab.click("Place {fixture}")
   for (label, value) in numbers { enter(tab, label, "{value}") }
   tab.click("Add block")
@@ -79,8 +78,7 @@ test "a post that stops me as I turn onto a ramp is red, and blue after a flip" 
 }
 
 test "a red post just past a rail's end stops the runner with no prompt, until a flip" {
-  tab = open_game()
-  build_plank(tab)
+  tab = open_plank()
   enter(tab, "Up", "1")
   tab.click("Place start")
   for (label, value) in [("Across", "2"), ("Back", "1")] { enter(tab, label, value) }
@@ -108,15 +106,14 @@ test "a flip moves no line, nor the runner, nor the camera, and a second one und
   tab.press("f")
   hold(tab, "right", 1300ms)
   wait(200ms)
-  (beams, runner, view_box) =
-    (drawn_beams(tab), runner_at(tab), tab.attribute(css(".stage"), "viewBox"))
+  (beams, runner, shot) = (drawn_beams(tab), runner_at(tab), view_box(tab))
   expect beams.size == 28 + 28 + 12
 
   tab.press("f")
   wait(1s)
   expect drawn_beams(tab) != beams
   expect drawn_beams(tab).map(it => it.0).sorted() == beams.map(it => it.0).sorted()
-  expect runner_at(tab) == runner and tab.attribute(css(".stage"), "viewBox") == view_box
+  expect runner_at(tab) == runner and view_box(tab) == shot
 
   tab.press("j")
   expect drawn_beams(tab) == beams

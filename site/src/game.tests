@@ -1,5 +1,5 @@
 import test_tabs { BrowserTab, becomes_true, css, wait }
-import ./helpers { finish_first_level, hold, open_game, runner_at }
+import ./helpers { choose, finish_first_level, hold, open_game, runner_at }
 
 with test_tabs
 
@@ -7,8 +7,7 @@ test "Show me plays each level to its door, and sets no record" {
   tab = open_game()
   tab.set_frame_rate(10)
   for number in 1..=levels.all.size {
-    tab.press("l")
-    tab.click(css(".plate:nth-child({number}) .name"))
+    choose(tab, number)
     tab.click("Show me")
     wait(13s)
     expect tab.is_visible("Your turn") and tab.is_visible("3 of 3")
@@ -37,8 +36,7 @@ fn hold_until(tab: BrowserTab, key: Str, has_arrived: fn((F64, F64)) -> Bool) {
 test "the last level can be played from the keyboard, and leads to the records" {
   set_time_limit(120s)
   tab = open_game()
-  tab.press("l")
-  tab.click(css(".plate:last-child .name"))
+  choose(tab, 8)
   for cue in levels.all[7].solution {
     match cue {
       :right_to(x) => hold_until(tab, "right", at => at.0 >= F64(x))

@@ -27,6 +27,13 @@ pub fn open_touch_screen(width: Int, height: Int) -> BrowserTab {
   tab
 }
 
+pub fn open_phone() -> BrowserTab {
+  tab = open_touch_screen(390, 800)
+  tab.set_frame_rate(20)
+  wait(100ms)
+  tab
+}
+
 // Starts one of the eight, by its number.
 pub fn choose(tab: BrowserTab, number: Int) {
   tab.press("l")
@@ -52,6 +59,15 @@ pub fn runner_at(tab: BrowserTab) -> (F64, F64) {
 
 pub fn numbers_in(text: Str) -> List<F64> {
   text.split(' ').list().map(word => word.to_float() else panic("not a number"))
+}
+
+pub data ViewBox { left: F64, top: F64, width: F64, height: F64 }
+
+// What's in sight on the page's one drawing: the stage, the workshop's or the turning scaffold.
+pub fn view_box(tab: BrowserTab) -> ViewBox {
+  text = tab.attribute(css(".stage, .draft, .solid"), "viewBox") else panic("no viewBox")
+  [left, top, width, height] = numbers_in(text) else panic("not four numbers")
+  ViewBox { left, top, width, height }
 }
 
 // The lines that a path draws, each as "x y L x y".
@@ -95,6 +111,12 @@ pub fn build_plank(tab: BrowserTab) {
   enter(tab, "Wide", "3")
   tab.click("Place start")
   tab.click("Place door")
+}
+
+pub fn open_plank() -> BrowserTab {
+  tab = open_game()
+  build_plank(tab)
+  tab
 }
 
 // Plays the figure that's in the workshop by holding right, and waits for the results' buttons.

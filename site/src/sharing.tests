@@ -1,5 +1,7 @@
 import test_tabs { BrowserTab, becomes_true, css, open_tab, wait }
-import ./helpers { build_plank, enter, finish_first_level, hold, open_game, run_right, runner_at }
+import ./helpers {
+  build_plank, enter, finish_first_level, hold, open_game, open_plank, run_right, runner_at,
+}
 import ./rules/block { Block }
 import ./rules/layout { Layout, Place, plank, plank_block }
 import ./rules/levels
@@ -43,8 +45,7 @@ fn shown_results(tab: BrowserTab) -> List<Text> {
 }
 
 test "Plank's link starts it in a fresh browser, with its Show me but no record, and only once" {
-  tab = open_game()
-  build_plank(tab)
+  tab = open_plank()
   expect tab.is_disabled("Share")
   run_right(tab)
   expect tab.texts(css(".results button")) == ["Run it again", "Edit", "Share"]
@@ -62,8 +63,7 @@ test "Plank's link starts it in a fresh browser, with its Show me but no record,
 }
 
 test "a name comes through a link as it was typed" {
-  tab = open_game()
-  build_plank(tab)
+  tab = open_plank()
   run_right(tab)
   tab.click(css(".results button", text: "Edit"))
   name = "<b>far</b> Ж & 100% #1"
@@ -87,8 +87,7 @@ test "a link starts its figure in a tab that's playing, building or showing a di
 }
 
 test "a figure that I already have keeps the faster run, and my own record" {
-  tab = open_game()
-  build_plank(tab)
+  tab = open_plank()
   tab.click("Play")
   hold(tab, "down", 1s)
   hold(tab, "right", 2s)
@@ -228,8 +227,7 @@ fn watch(tab: BrowserTab, edit seen: List<Text>, time: Duration) {
 
 test "a link's Show me follows a run with early and double flips, a pause and a fall, tick for tick" {
   set_time_limit(120s)
-  tab = open_game()
-  build_plank(tab)
+  tab = open_plank()
   tab.click("Add spark")
   for (label, value) in [("X", "300"), ("Y", "24")] { enter(tab, label, value) }
   tab.set_frame_rate(120)

@@ -1,7 +1,7 @@
 // Taking over from Show me. Ticks count from its start.
 import test_tabs { BrowserTab, becomes_true, css, wait }
 import ./helpers {
-  choose, finish_first_level, hold, open_game, open_touch_screen, runner_at, screens,
+  choose, finish_first_level, hold, open_game, open_touch_screen, runner_at, screens, view_box,
 }
 import ./rules/block { Block }
 import ./rules/layout { Corner, Layout, Place, plank, plank_block }
@@ -154,9 +154,9 @@ test "each move takes over, and leaves the runner, the sparks and the clock as t
   tab = open_game()
   key = each("left", "right", "up", "down", "space", "f")
   show_for(tab, 190)
-  before = (runner_at(tab), score(tab), tab.attribute(css(".stage"), "viewBox"))
+  before = (runner_at(tab), score(tab), view_box(tab))
   tab.key_down(key)
-  expect (runner_at(tab), score(tab), tab.attribute(css(".stage"), "viewBox")) == before
+  expect (runner_at(tab), score(tab), view_box(tab)) == before
   expect not tab.is_visible(showing) and is_flipped(tab) == (key != "f")
 }
 
@@ -306,8 +306,8 @@ test "on any screen, a jump from a tall figure's top is below the heading, whoev
     tab.press("h")
     wait(300ms)
     expect runner_at(tab).1 > 280.0 and tab.is_visible(showing) and is_below_heading(tab)
-    before = tab.attribute(css(".stage"), "viewBox")
+    before = view_box(tab)
     tab.press("f")
-    expect tab.attribute(css(".stage"), "viewBox") == before and is_below_heading(tab)
+    expect view_box(tab) == before and is_below_heading(tab)
   }
 }

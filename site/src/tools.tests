@@ -1,5 +1,5 @@
 import test_tabs { BrowserTab, css, wait }
-import ./helpers { build_plank, hold, numbers_in, open_game, parts_listed, press_all, runner_at }
+import ./helpers { hold, open_game, open_plank, parts_listed, press_all, runner_at, view_box }
 
 with test_tabs
 
@@ -10,16 +10,6 @@ fn tab_to(tab: BrowserTab, label: Str) {
   }
 
   panic("Tab never got there")
-}
-
-fn open_plank() -> BrowserTab {
-  tab = open_game()
-  build_plank(tab)
-  tab
-}
-
-fn view_box(tab: BrowserTab) -> List<F64> {
-  numbers_in(tab.attribute(css(".draft"), "viewBox") else panic("no viewBox"))
 }
 
 test "Plank can be built, played and edited again by keyboard alone" {
@@ -53,7 +43,7 @@ test "with nothing selected the arrows pan, and + and 0 zoom" {
   press_all(tab, "0 escape")
   (before, parts) = (view_box(tab), parts_listed(tab))
   press_all(tab, "right +")
-  expect view_box(tab)[0] > before[0] and view_box(tab)[2] < before[2]
+  expect view_box(tab).left > before.left and view_box(tab).width < before.width
   tab.press("0")
   expect view_box(tab) == before and parts_listed(tab) == parts
 }

@@ -1,18 +1,12 @@
 import test_tabs { BrowserTab, css, open_tab, wait }
 import ./helpers {
-  build_plank, enter, hold, open_game, open_new_figure, parts_listed, press_all, run_right,
+  enter, hold, open_game, open_new_figure, open_plank, parts_listed, press_all, run_right,
   runner_at,
 }
 
 with test_tabs
 
 const plank_parts: List<Text> = ["Block 1 at (0, 0)", "Start at (30, 0)", "Door at (480, 0)"]
-
-fn open_plank() -> BrowserTab {
-  tab = open_game()
-  build_plank(tab)
-  tab
-}
 
 fn flaws_named(tab: BrowserTab) -> List<Text> { tab.texts(css(".flaws li")) }
 

@@ -1,22 +1,12 @@
-import test_tabs { BrowserTab, css, open_blank_tab, wait }
+import test_tabs { BrowserTab, css, wait }
 import ../helpers {
-  build_plank, enter, finish_first_level, numbers_in, open_game, parts_listed, visit_muted,
+  build_plank, enter, finish_first_level, numbers_in, open_game, open_phone, open_plank,
+  parts_listed, view_box,
 }
 
 with test_tabs
 
 const drawing = css(".draft")
-
-fn open_plank() -> BrowserTab {
-  tab = open_game()
-  tab.resize(1280, 800)
-  build_plank(tab)
-  tab
-}
-
-fn view_box(tab: BrowserTab) -> List<F64> {
-  numbers_in(tab.attribute(drawing, "viewBox") else panic("no viewBox"))
-}
 
 fn point_to(tab: BrowserTab, place: (Int, Int)) {
   tab.point_at(drawing, F64(place.0), F64(-place.1))
@@ -34,20 +24,13 @@ test "a drag on the paper pans, the wheel and the buttons zoom, and none is a ch
   tab = open_plank()
   (before, parts) = (view_box(tab), parts_listed(tab))
   drag(tab, (300, -120), (200, -120))
-  expect view_box(tab)[0].is_near(before[0] + 100.0, 1.0) and view_box(tab)[2] == before[2]
+  expect view_box(tab).left.is_near(before.left + 100.0, 1.0)
+    and view_box(tab).width == before.width
   tab.scroll_by(drawing, 0.0, -200.0)
-  zoomed = view_box(tab)[2]
-  expect zoomed < before[2]
+  zoomed = view_box(tab).width
+  expect zoomed < before.width
   tab.click("Zoom out")
-  expect view_box(tab)[2].is_near(2.0 * zoomed, 0.1) and parts_listed(tab) == parts
-}
-
-fn open_phone() -> BrowserTab {
-  tab = open_blank_tab()
-  tab.add_touch_screen()
-  tab.resize(390, 800)
-  visit_muted(tab)
-  tab
+  expect view_box(tab).width.is_near(2.0 * zoomed, 0.1) and parts_listed(tab) == parts
 }
 
 test "spreading two fingers zooms in, even over a block" {
@@ -63,7 +46,7 @@ test "spreading two fingers zooms in, even over a block" {
   tab.finger_move(easel, x + 100.0, y, finger: 2)
   tab.finger_up(finger: 2)
   tab.finger_up()
-  expect view_box(tab)[2].is_near(before[2] / 2.0, 1.0) and parts_listed(tab) == parts
+  expect view_box(tab).width.is_near(before.width / 2.0, 1.0) and parts_listed(tab) == parts
 }
 
 fn click_at(tab: BrowserTab, place: (Int, Int)) {

@@ -1,18 +1,12 @@
 import test_tabs { BoundingBox, BrowserTab, css, wait }
 import ../helpers {
-  build_plank, choose, enter, finish_first_level, hold, open_touch_screen, runner_at, screens,
+  build_plank, choose, enter, finish_first_level, hold, open_phone, open_touch_screen, runner_at,
+  screens,
 }
 
 with test_tabs
 
 const cross = css(".cross")
-
-fn open_phone() -> BrowserTab {
-  tab = open_touch_screen(390, 800)
-  tab.set_frame_rate(20)
-  wait(100ms)
-  tab
-}
 
 fn tap_with_other_thumb(tab: BrowserTab, label: Str) {
   tab.finger_down(label, 30.0, 30.0, finger: 2)

@@ -1,6 +1,7 @@
 import test_tabs { BrowserTab, becomes_true, css, wait }
 import ../helpers {
-  build_plank, choose, enter, hold, lines_of, numbers_in, open_game, open_touch_screen, runner_at,
+  ViewBox, choose, enter, hold, lines_of, open_game, open_plank, open_touch_screen, runner_at,
+  view_box,
 }
 import ../rules/levels
 
@@ -71,8 +72,7 @@ test "in each figure, a flip moves nothing: on a rail, in the air, on a post or 
   index = each(0..levels.all.size)
   course = levels.all[index]
   tab = open_game()
-  tab.press("l")
-  tab.click(css(".plate:nth-child({index + 1}) .name"))
+  choose(tab, index + 1)
 
   hold(tab, "right", 200ms)
   expect offset(tab, course).0 > 50.0 and offset(tab, course).1 == 0.0
@@ -111,8 +111,7 @@ test "on a phone that's held sideways, the heading doesn't hide a runner above t
   tab = open_game()
   tab.resize(each(640, 844), 360)
   tab.set_frame_rate(10)
-  tab.press("l")
-  tab.click(css(".plate:nth-child(4) .name"))
+  choose(tab, 4)
   tab.press("h")
   wait(5s)
   expect runner_at(tab).1 > 600.0
@@ -120,8 +119,7 @@ test "on a phone that's held sideways, the heading doesn't hide a runner above t
 }
 
 test "the camera keeps a runner in sight who falls far past the side of a tall figure of mine" {
-  tab = open_game()
-  build_plank(tab)
+  tab = open_plank()
   tab.click("Add block")
   for (label, value) in [("X", "0"), ("Y", "-5000")] { enter(tab, label, value) }
   tab.set_frame_rate(10)
@@ -129,7 +127,7 @@ test "the camera keeps a runner in sight who falls far past the side of a tall f
   tab.key_down("left")
   for _ in 0..10 {
     wait(500ms)
-    [left, top, width, height] = numbers_in(read(tab, ".stage", "viewBox")) else panic("no viewBox")
+    ViewBox { left, top, width, height } = view_box(tab)
     (x, y) = runner_at(tab)
     expect left + 100.0 < x < left + width and top < -y < top + height
   }

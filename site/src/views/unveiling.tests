@@ -1,8 +1,8 @@
 import random
 import test_tabs { BrowserTab, css, open_blank_tab, wait }
 import ../helpers {
-  build_plank, choose, enter, finish_first_level, hold, lines_of, numbers_in, open_game, runner_at,
-  screens, visit_muted,
+  ViewBox, build_plank, choose, enter, finish_first_level, hold, lines_of, numbers_in, open_game,
+  runner_at, screens, view_box, visit_muted,
 }
 import ../rules/block { Block }
 import ../rules/layout { Corner, Layout }
@@ -71,10 +71,6 @@ test "with reduced motion, the scaffold is already turned, and keeps still" {
   expect lines_of(tab, ".edges") == edges and not edges.has("160 -160 L 320 -160")
 }
 
-fn view_width(tab: BrowserTab) -> F64 {
-  numbers_in(tab.attribute(css(".solid"), "viewBox") else panic("no viewBox"))[2]
-}
-
 test "spreading two fingers zooms in" {
   set_time_limit(120s)
   tab = open_blank_tab()
@@ -82,12 +78,12 @@ test "spreading two fingers zooms in" {
   tab.set_reduced_motion(true)
   visit_muted(tab)
   finish_first_level(tab)
-  before = view_width(tab)
+  before = view_box(tab).width
   tab.finger_down(css(".game"), 300.0, 250.0)
   tab.finger_down(css(".game"), 400.0, 250.0, finger: 2)
   tab.finger_move(css(".game"), 250.0, 250.0)
   tab.finger_move(css(".game"), 450.0, 250.0, finger: 2)
-  expect view_width(tab).is_near(before / 2.0, 1.0)
+  expect view_box(tab).width.is_near(before / 2.0, 1.0)
 }
 
 test "the keyboard can reach the scaffold, turn it each way and zoom it" {
@@ -103,11 +99,11 @@ test "the keyboard can reach the scaffold, turn it each way and zoom it" {
     expect lines_of(tab, ".edges") != before
   }
 
-  whole = view_width(tab)
+  whole = view_box(tab).width
   tab.press("+")
-  expect view_width(tab) < 0.9 * whole
+  expect view_box(tab).width < 0.9 * whole
   tab.press("-")
-  expect view_width(tab).is_near(whole, 1.0)
+  expect view_box(tab).width.is_near(whole, 1.0)
 }
 
 test "the keys zoom the scaffold in to three times its size, and never out past the first view" {
@@ -119,15 +115,15 @@ test "the keys zoom the scaffold in to three times its size, and never out past 
   tab.press("h")
   wait(6s)
   tab.focus(css(".solid"))
-  (first, whole) = (tab.attribute(css(".solid"), "viewBox"), view_width(tab))
+  first = view_box(tab)
   tab.press("-")
-  expect tab.attribute(css(".solid"), "viewBox") == first
+  expect view_box(tab) == first
   for _ in 0..20 { tab.press("+") }
 
   // A viewBox is rounded to hundredths.
-  expect view_width(tab).is_near(whole / 3.0, 0.01)
+  expect view_box(tab).width.is_near(first.width / 3.0, 0.01)
   for _ in 0..20 { tab.press("-") }
-  expect tab.attribute(css(".solid"), "viewBox") == first
+  expect view_box(tab) == first
 }
 
 // Leaps from figure 1's front rail to the one that it starts on, runs back and forth on that, and
@@ -173,8 +169,7 @@ test "after ten minutes of running, the route is drawn from start to door, with 
 }
 
 fn is_all_in_window(tab: BrowserTab) -> Bool {
-  [left, top, width, height] =
-    numbers_in(tab.attribute(css(".solid"), "viewBox") else "") else panic("no viewBox")
+  ViewBox { left, top, width, height } = view_box(tab)
   lines = [".edges", ".stretches", "path.leaps", ".bead"].flat_map(it => lines_of(tab, it))
   numbers = lines.flat_map(it => numbers_in(it.replace(" L", "").replace("h0.01", "")))
   numbers.chunks(2).all(it => left < it[0] < left + width and top < it[1] < top + height)
