@@ -1,5 +1,7 @@
-import test_tabs { BrowserTab, becomes_true, css, wait }
-import ./helpers { choose, finish_first_level, hold, open_game, runner_at }
+import test_tabs { css, wait }
+import ./helpers {
+  choose, figures_listed, finish_first_level, follow_cues, hold, open_game, runner_at,
+}
 
 with test_tabs
 
@@ -13,8 +15,7 @@ test "Show me plays each level to its door, and sets no record" {
     expect tab.is_visible("Your turn") and tab.is_visible("3 of 3")
   }
 
-  tab.press("l")
-  expect tab.texts(css(".plate small")) == List<Text>.filled(8, "Not finished")
+  expect figures_listed(tab).map(it => it.1) == List<Text>.filled(8, "Not finished")
 }
 
 test "after Show me, the player's own run counts" {
@@ -26,27 +27,11 @@ test "after Show me, the player's own run counts" {
   expect tab.is_visible("Best") and tab.is_visible("Next figure")
 }
 
-// Holds a key until the runner has got somewhere, or has left by the door.
-fn hold_until(tab: BrowserTab, key: Str, has_arrived: fn((F64, F64)) -> Bool) {
-  tab.key_down(key)
-  expect becomes_true(5s, () => tab.count(css(".runner")) == 0 or has_arrived(runner_at(tab)))
-  tab.key_up(key)
-}
-
 test "the last level can be played from the keyboard, and leads to the records" {
   set_time_limit(120s)
   tab = open_game()
   choose(tab, 8)
-  for cue in levels.all[7].solution {
-    match cue {
-      :right_to(x) => hold_until(tab, "right", at => at.0 >= F64(x))
-      :left_to(x) => hold_until(tab, "left", at => at.0 <= F64(x))
-      :up_to(y) => hold_until(tab, "up", at => at.1 >= F64(y))
-      :jump => tab.press("space")
-      :flip => tab.press("f")
-    }
-  }
-
+  follow_cues(tab, levels.all[7].solution)
   tab.set_frame_rate(10)
   wait(1500ms)
   tab.click("The end. See your records")
@@ -58,10 +43,7 @@ test "the results count a fall, and the flips from before it" {
   tab.press("f")
   hold(tab, "right", 2s)
   wait(2s)
-  for (x, key) in [(515.0, "space"), (790.0, "f"), (1204.0, "f")] {
-    hold_until(tab, "right", at => at.0 >= x)
-    tab.press(key)
-  }
+  follow_cues(tab, [:right_to(515), :jump, :right_to(790), :flip, :right_to(1204), :flip])
 
   // The last flip was pressed after the door, and so doesn't count.
   expect tab.texts(css(".results dd"))[2..] == ["3 of 3", "2", "1"]

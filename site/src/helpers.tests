@@ -1,4 +1,5 @@
-import test_tabs { BrowserTab, css, open_blank_tab, wait }
+import test_tabs { BrowserTab, becomes_true, css, open_blank_tab, wait }
+import ./rules/pilot { Cue }
 
 // The simulated browser has no sound, so a test that isn't muted has to run in Chromium, slowly.
 pub fn visit_muted(tab: BrowserTab) {
@@ -40,6 +41,18 @@ pub fn choose(tab: BrowserTab, number: Int) {
   tab.click(css(".plate:nth-child({number}) .name"))
 }
 
+// Each figure's name and standing, as "All figures" lists them. It's left open only if it was.
+pub fn figures_listed(tab: BrowserTab, among: Str = ".plates") -> List<(Text, Text)> {
+  was_open = tab.is_visible(css(".all-figures"))
+  if not was_open { tab.click("All figures") }
+  (names, standings) = (tab.texts(css("{among} .name")), tab.texts(css("{among} small")))
+  if not was_open { tab.click("Close") }
+  expect names.size == standings.size
+  List.filled_by(names.size, i => (names[i], standings[i]))
+}
+
+pub fn my_figures(tab: BrowserTab) -> List<(Text, Text)> { figures_listed(tab, among: ".mine") }
+
 pub fn press_all(tab: BrowserTab, keys: Str) {
   for key in keys.split(' ') { tab.press(key) }
 }
@@ -74,6 +87,26 @@ pub fn view_box(tab: BrowserTab) -> ViewBox {
 pub fn lines_of(tab: BrowserTab, selector: Str) -> List<Text> {
   path = tab.attribute(css(selector), "d") else panic("not a path")
   path.split('M').list().filter(line => line != "").map(line => line.replace("L", " L "))
+}
+
+// Makes at the keyboard the moves that Show me would make for these cues.
+pub fn follow_cues(tab: BrowserTab, cues: [Cue]) {
+  for cue in cues {
+    match cue {
+      :right_to(x) => hold_until(tab, "right", at => at.0 >= F64(x))
+      :left_to(x) => hold_until(tab, "left", at => at.0 <= F64(x))
+      :up_to(y) => hold_until(tab, "up", at => at.1 >= F64(y))
+      :jump => tab.press("space")
+      :flip => tab.press("f")
+    }
+  }
+}
+
+// Holds a key until the runner has got somewhere, or has left by the door.
+fn hold_until(tab: BrowserTab, key: Str, has_arrived: fn((F64, F64)) -> Bool) {
+  tab.key_down(key)
+  expect becomes_true(5s, () => tab.count(css(".runner")) == 0 or has_arrived(runner_at(tab)))
+  tab.key_up(key)
 }
 
 // Plays the first level from its start, with three flips, one jump and all three sparks.

@@ -1,6 +1,7 @@
 import test_tabs { BrowserTab, becomes_true, css, open_tab, wait }
 import ./helpers {
-  build_plank, enter, finish_first_level, hold, open_game, open_plank, run_right, runner_at,
+  build_plank, enter, finish_first_level, follow_cues, hold, my_figures, open_game, open_plank,
+  run_right, runner_at,
 }
 import ./rules/block { Block }
 import ./rules/layout { Layout, Place, plank, plank_block }
@@ -26,14 +27,6 @@ fn open_elsewhere(link_address: Str) -> BrowserTab {
   tab
 }
 
-// Each of my figures' names and records.
-fn my_figures(tab: BrowserTab) -> List<Text> {
-  tab.click("All figures")
-  lines = tab.texts(css(".mine .name, .mine small"))
-  tab.click("Close")
-  lines
-}
-
 // All but the best time, which a friend doesn't have.
 fn shown_results(tab: BrowserTab) -> List<Text> {
   expect becomes_true(10s, () => tab.is_visible(css(".results")))
@@ -55,11 +48,11 @@ test "Plank's link starts it in a fresh browser, with its Show me but no record,
   friend = open_elsewhere(plank_link)
   expect friend.texts(css(".caption")) == ["Plank"] and friend.address() == "/"
   friend.press("h")
-  expect shown_results(friend) == results and my_figures(friend) == ["Plank", "Not finished"]
+  expect shown_results(friend) == results and my_figures(friend) == [("Plank", "Not finished")]
   friend.visit(plank_link)
   expect runner_at(friend) == (30.0, 0.0)
   friend.close()
-  expect my_figures(open_elsewhere(plank_link)) == ["Plank", "Not finished"]
+  expect my_figures(open_elsewhere(plank_link)) == [("Plank", "Not finished")]
 }
 
 test "a name comes through a link as it was typed" {
@@ -68,7 +61,7 @@ test "a name comes through a link as it was typed" {
   tab.click(css(".results button", text: "Edit"))
   name = "<b>far</b> Ж & 100% #1"
   enter(tab, "Name", name)
-  expect my_figures(open_elsewhere(shared_link(tab))) == [name, "Not finished"]
+  expect my_figures(open_elsewhere(shared_link(tab))) == [(name, "Not finished")]
 }
 
 test "a link starts its figure in a tab that's playing, building or showing a dialog" {
@@ -92,7 +85,7 @@ test "a figure that I already have keeps the faster run, and my own record" {
   hold(tab, "down", 1s)
   hold(tab, "right", 2s)
   own = my_figures(tab)
-  expect own == ["Plank", "Best 2.5 s"]
+  expect own == [("Plank", "Best 2.5 s")]
   for (offered, shown) in [(480, "2.5 s"), (240, "2.0 s"), (300, "2.0 s")] {
     tab.visit("/#{forged(plank, plank_run_of(u32(offered)))}")
     tab.press("h")
@@ -100,7 +93,7 @@ test "a figure that I already have keeps the faster run, and my own record" {
   }
 
   tab.visit("/#{forged(Layout { ..plank, sparks: [Place { x: 240, y: 24 }] }, right_for(175))}")
-  expect my_figures(tab) == own + ["Plank", "Not finished"]
+  expect my_figures(tab) == own + [("Plank", "Not finished")]
 }
 
 test "a bad link gets a message, changes nothing that's saved, and leaves the game going" {
@@ -137,7 +130,7 @@ test "a bad link gets a message, changes nothing that's saved, and leaves the ga
   hold(tab, "right", 300ms)
   expect runner_at(tab).0 > place.0
   tab.reload()
-  expect my_figures(tab) == ["Plank", "Best 1.5 s"] and tab.stored(:local, "progress") == records
+  expect my_figures(tab) == [("Plank", "Best 1.5 s")] and tab.stored(:local, "progress") == records
 }
 
 test "a bad link's message waits for a tab that was opened in the background, until the next link" {
@@ -150,23 +143,6 @@ test "a bad link's message waits for a tab that was opened in the background, un
   tab.visit("/#{forged(plank, right_for(175))}")
   wait(1s)
   expect tab.count(css(".toast")) == 0
-}
-
-// Makes the moves of figure 1's Show me at the keyboard. It takes a frame rate of 120, so that
-// looking every 4 ms misses no tick.
-fn follow_first_solution(tab: BrowserTab) {
-  tab.key_down("right")
-  for cue in levels.all[0].solution {
-    match cue {
-      :right_to(x) => while tab.count(css(".runner")) == 1 and runner_at(tab).0 < F64(x) {
-        wait(4ms)
-      }
-      :jump => tab.press("space")
-      else => tab.press("f")
-    }
-  }
-
-  tab.key_up("right")
 }
 
 fn copy_underpass(tab: BrowserTab) {
@@ -196,11 +172,12 @@ test "a copy of figure 1 can be shared only with all three sparks, and has a rec
   expect tab.is_visible("2 of 3") and tab.is_visible("Best") and tab.is_disabled("Share")
   expect tab.has_text(css(".results"), "need a run")
 
+  // With a frame for each tick, the keys make just the moves that Show me does.
   tab.set_frame_rate(120)
   tab.click("Run it again")
   wait(100ms)
   moves = solution_run(levels.all[0])
-  follow_first_solution(tab)
+  follow_cues(tab, levels.all[0].solution)
   expect shown_results(tab)
     == ["52 m on paper. 87 m in space.", "1 leap through depth", "3.6 s", "0", "3", "3 of 3"]
   tab.set_frame_rate(10)

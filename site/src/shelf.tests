@@ -1,5 +1,5 @@
 import test_tabs { BrowserTab, css, wait }
-import ./helpers { finish_first_level, hold, open_game, runner_at }
+import ./helpers { figures_listed, finish_first_level, open_game, runner_at }
 
 with test_tabs
 
@@ -11,8 +11,6 @@ fn copy_first(tab: BrowserTab) {
   tab.click("All figures")
 }
 
-fn standings(tab: BrowserTab) -> List<Text> { tab.texts(css(".plate small")) }
-
 test "a copy is listed after the eight, without its hints or its record, and outlasts a reload" {
   tab = open_game()
   expect tab.count(css(".note")) == 4
@@ -21,7 +19,8 @@ test "a copy is listed after the eight, without its hints or its record, and out
   tab.reload()
   tab.press("l")
   expect tab.texts(css(".plate .name"))[8..] == ["Copy of The Underpass"]
-  expect standings(tab) == ["Best 3.6 s"] + List<Text>.filled(8, "Not finished")
+  expect figures_listed(tab).map(it => it.1)
+    == ["Best 3.6 s"] + List<Text>.filled(8, "Not finished")
   tab.click(mine)
   expect tab.texts(css(".caption")) == ["Copy of The Underpass"]
   expect runner_at(tab) == (94.0, 48.0) and tab.count(css(".note")) == 0
@@ -50,7 +49,8 @@ test "two figures of one name have their own records" {
   tab.click("Play")
   finish_first_level(tab)
   tab.press("l")
-  expect standings(tab) == List<Text>.filled(9, "Not finished") + ["Best 3.6 s"]
+  expect figures_listed(tab).map(it => it.1)
+    == List<Text>.filled(9, "Not finished") + ["Best 3.6 s"]
   expect tab.stored(:local, "progress") is none
 }
 

@@ -1,17 +1,24 @@
 // Taking over from Show me. Ticks count from its start.
-import test_tabs { BrowserTab, becomes_true, css, wait }
+import test_tabs { BrowserTab, css, wait }
 import ./helpers {
-  choose, finish_first_level, hold, open_game, open_touch_screen, runner_at, screens, view_box,
+  choose, finish_first_level, follow_cues, hold, my_figures, open_game, open_touch_screen,
+  runner_at, screens, view_box,
 }
 import ./rules/block { Block }
 import ./rules/layout { Corner, Layout, Place, plank, plank_block }
 import ./rules/link { forged }
+import ./rules/pilot { Cue }
 import ./rules/run { Run, Stretch, plank_run_of, right_for }
 
 with test_tabs
 
 const showing = css(".showing")
 const no_record = "Show me played part of this, so it sets no record."
+
+// The rest of figure 1, from the rail before its gap.
+const over_the_gap: List<Cue> = [
+  :right_to(520), :jump, :right_to(800), :flip, :right_to(1120), :flip, :right_to(1204),
+]
 
 fn wait_ticks(count: Int) { wait(1s * count / 120) }
 
@@ -34,18 +41,6 @@ fn is_flipped(tab: BrowserTab) -> Bool { tab.texts(css("h1 .near")) == ["Far"] }
 
 fn results(tab: BrowserTab) -> List<Text> { tab.texts(css(".results dd")) }
 
-// Holds right, and presses each key once the runner has come that far.
-fn run_on(tab: BrowserTab, presses: [(F64, Str)]) {
-  tab.key_down("right")
-  for (x, key) in presses {
-    expect becomes_true(5s, () => runner_at(tab).0 >= x)
-    tab.press(key)
-  }
-
-  wait(500ms)
-  tab.key_up("right")
-}
-
 test "a flip takes over, and the runner coasts to a stop" {
   tab = open_game()
   show_for(tab, 60)
@@ -59,7 +54,8 @@ test "a flip takes over, and the runner coasts to a stop" {
   }
 
   // That made two flips, and it takes three more to finish.
-  run_on(tab, [(240.0, "f"), (520.0, "space"), (800.0, "f"), (1120.0, "f")])
+  tab.press("f")
+  follow_cues(tab, over_the_gap)
   expect results(tab)[1..] == ["3 of 3", "5", "0"]
 }
 
@@ -107,7 +103,7 @@ test "a fall goes back to the rail that Show me got the runner to" {
   wait_ticks(1)
   expect runner_at(tab) == (386.5, 48.0) and score(tab).0 == "1 of 3 sparks" and is_flipped(tab)
   tab.key_up("right")
-  run_on(tab, [(520.0, "space"), (800.0, "f"), (1120.0, "f")])
+  follow_cues(tab, over_the_gap)
   expect results(tab)[1..] == ["3 of 3", "3", "1"]
 }
 
@@ -171,7 +167,7 @@ test "a jump that takes over is made at once, at the runner's speed" {
 test "the results cover the whole way from the start, but set no record" {
   tab = open_game()
   show_for(tab, 300)
-  run_on(tab, [(1120.0, "f")])
+  follow_cues(tab, [:right_to(1120), :flip, :right_to(1204)])
   expect tab.texts(css(".results h2, .results .leaps"))
     == ["52 m on paper. 87 m in space.", "1 leap through depth"]
   expect results(tab) == ["3.6 s", "3 of 3", "3", "0"] and tab.is_visible(no_record)
@@ -196,8 +192,7 @@ test "finishing a friend's run, even sooner than they did, leaves my figure as i
   tab.click("Share")
   expect tab.value("Link").ends_with(address)
   tab.click("Close")
-  tab.press("l")
-  expect tab.texts(css(".mine small")) == ["Not finished"]
+  expect my_figures(tab) == [("Plank", "Not finished")]
 }
 
 test "a move before Show me's first tick leaves the whole attempt mine" {

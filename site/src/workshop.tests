@@ -1,7 +1,7 @@
 import test_tabs { BrowserTab, css, open_tab, wait }
 import ./helpers {
-  enter, hold, open_game, open_new_figure, open_plank, parts_listed, press_all, run_right,
-  runner_at,
+  enter, hold, my_figures, open_game, open_new_figure, open_plank, parts_listed, press_all,
+  run_right, runner_at,
 }
 
 with test_tabs
@@ -20,13 +20,6 @@ fn put_at(tab: BrowserTab, x: Int, y: Int) {
 fn reopen(tab: BrowserTab, name: Str) {
   tab.click("All figures")
   tab.click("Edit {name}")
-}
-
-fn standing(tab: BrowserTab) -> Text {
-  tab.click("All figures")
-  text = tab.texts(css(".mine small")).join(", ")
-  tab.click("Close")
-  text
 }
 
 test "a new figure has no start and no door, and can't be played" {
@@ -75,8 +68,7 @@ test "Escape enters a name and gives the keys back, and a reload loses one that 
   expect parts_listed(tab)[..3] == plank_parts and parts_listed(tab)[3].starts_with("Spark 1")
   tab.type("Name", "Other")
   tab.reload()
-  tab.click("All figures")
-  expect tab.texts(css(".mine .name")) == ["Bridge"]
+  expect my_figures(tab) == [("Bridge", "Not finished")]
 }
 
 test "a key that can't be used says why, and the next change clears that" {
@@ -117,7 +109,7 @@ test "a cube that touches Plank is a flaw, which is marked and kept but can't be
 
   expect (tab.attribute(css(".flaw"), "d") else "").contains("M160 -48h")
   tab.reload()
-  expect standing(tab) == "Has a flaw to mend"
+  expect my_figures(tab) == [("Plank", "Has a flaw to mend")]
   tab.press("l")
   tab.click(css(".mine .name"))
   expect tab.is_disabled("Play") and flaws_named(tab)[0].starts_with("Two beams touch")
@@ -152,18 +144,19 @@ test "a flip and a new name keep the run and the record, and a move takes them u
   sheets = tab.count(css(".wires.in_front"))
   tab.click("Flip")
   expect (sheets, tab.count(css(".wires.in_front"))) == (0, 1)
-  enter(tab, "Name", "<b>far</b> Ж & 100% #1")
-  expect tab.is_enabled("Show me") and standing(tab) == "Best 1.5 s"
+  name = "<b>far</b> Ж & 100% #1"
+  enter(tab, "Name", name)
+  expect tab.is_enabled("Show me") and my_figures(tab) == [(name, "Best 1.5 s")]
 
   tab.type("Selected", "Block 1 at (0, 0)")
   tab.click("Increase X")
   expect parts_listed(tab)[2] == "Door at (481, 0)"
-  expect tab.is_disabled("Show me") and standing(tab) == "Not finished"
+  expect tab.is_disabled("Show me") and my_figures(tab) == [(name, "Not finished")]
   tab.click("Undo")
   tab.reload()
-  reopen(tab, "<b>far</b> Ж & 100% #1")
+  reopen(tab, name)
   expect parts_listed(tab) == plank_parts
-  expect tab.is_enabled("Show me") and standing(tab) == "Best 1.5 s"
+  expect tab.is_enabled("Show me") and my_figures(tab) == [(name, "Best 1.5 s")]
 }
 
 test "Undo and Redo cover every change, across a trial run" {
@@ -262,7 +255,7 @@ test "another tab's change is a step that Undo takes back, and its deletion clos
   other.click("All figures")
   other.click("Delete Plank")
   other.click(css(".confirm button", text: "Delete"))
-  expect tab.is_visible("That figure has been deleted.") and standing(tab) == ""
+  expect tab.is_visible("That figure has been deleted.") and my_figures(tab) == []
 }
 
 test "a run doesn't count if another tab changes or deletes the figure while it's being made" {
@@ -283,7 +276,7 @@ test "a run doesn't count if another tab changes or deletes the figure while it'
 
   hold(tab, "right", 3s)
   expect tab.is_visible(css(".results")) and tab.is_disabled("Share")
-  expect standing(tab) == if is_deleted { "" } else { "Not finished" }
+  expect my_figures(tab) == if is_deleted { [] } else { [("Plank", "Not finished")] }
 }
 
 test "random clicks and keys never break the workshop" {
