@@ -1,6 +1,6 @@
 import ./block { Block }
 import ./levels
-import ./pilot
+import ./pilot { piloted_until }
 
 const pair = Block { x: 0, y: 0, layer: 1, wide: 2 }
 const right = Steering { x: 1 }
@@ -80,13 +80,7 @@ test "a landing at another depth is a leap, and a flip isn't" {
 
 // Figure 1, played by its solution until the runner is 104 pixels from the door.
 fn near_first_door() -> Attempt {
-  var attempt = Attempt(levels.all[0]), cues = copy levels.all[0].solution
-  while attempt.runner.point().x < 1100 * units_per_pixel {
-    push = pilot.follow(edit cues, edit attempt)
-    _ = attempt.tick(push)
-  }
-
-  attempt
+  piloted_until(levels.all[0], it => it.runner.point().x >= 1100 * units_per_pixel)
 }
 
 test "a jump into a door at another depth is a leap" {
@@ -181,12 +175,7 @@ test "a flip on the way up opens a red rail, but one after it has stopped the ju
 }
 
 test "a red rail stops a jump in The Tower too" {
-  var attempt = Attempt(levels.all[3]), cues = copy levels.all[3].solution
-  while attempt.runner.point().y < 200 * units_per_pixel {
-    push = pilot.follow(edit cues, edit attempt)
-    _ = attempt.tick(push)
-  }
-
+  var attempt = piloted_until(levels.all[3], it => it.runner.point().y >= 200 * units_per_pixel)
   expect attempt.hold(240, Steering { y: 1 }).last() == :bumped
   stopped_at = attempt.runner.point().y / units_per_pixel
   attempt.ask_to_jump()
@@ -194,12 +183,7 @@ test "a red rail stops a jump in The Tower too" {
 }
 
 test "a jump through the top of figure 2's door goes in" {
-  var attempt = Attempt(levels.all[1]), cues = copy levels.all[1].solution
-  for _ in 0..651 {
-    push = pilot.follow(edit cues, edit attempt)
-    _ = attempt.tick(push)
-  }
-
+  var attempt = piloted_until(levels.all[1], it => it.ticks == 651)
   expect attempt.runner.point().x / units_per_pixel == 2570
   attempt.ask_to_jump()
   expect attempt.hold(200, right) == [:jumped, :finished]

@@ -1,17 +1,9 @@
-import ./attempt { Attempt, ticks_per_second }
+import ./attempt { Attempt }
 import ./crossing { clearance, find_crossing }
-import ./pilot
+import ./pilot { piloted_until }
 import ./space { Beam, units_per_pixel }
 
-pub fn play_solution(course: Level) -> Attempt {
-  var played = Attempt(course), cues = copy course.solution
-  for _ in 0..60 * ticks_per_second {
-    push = pilot.follow(edit cues, edit played)
-    _ = played.tick(push)
-  }
-
-  played
-}
+fn play_solution(course: Level) -> Attempt { piloted_until(course, it => it.is_finished) }
 
 test "each level's solution finds all three sparks and the door, without a fall" {
   played = play_solution(all[each(0..all.size)])

@@ -5,9 +5,8 @@ import ./level { Level }
 import ./levels
 import ./pilot
 import ./referee { Referee, Sight }
+import ./run { Move }
 import ./steering { Steering }
-
-type Move = steer(Steering, u8) | jump | flip
 
 fn play(edit judge: Referee, moves: [Move]) {
   for move in moves {

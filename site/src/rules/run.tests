@@ -76,7 +76,8 @@ test "a billion flips between two ticks are all counted, and take no time to pla
   expect (played.flips, played.reading) == (1_000_000_001, :from_below)
 }
 
-type Move = steer(Steering, u8) | jump | flip
+// One thing that a player does: steer for some ticks, or press a key.
+pub type Move = steer(Steering, u8) | jump | flip
 
 test "any play is replayed tick for tick" (level_number: u8, moves: List<Move>) {
   set_time_limit(120s)
