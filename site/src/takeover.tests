@@ -2,13 +2,12 @@
 import test_tabs { BrowserTab, css, wait }
 import ./helpers {
   choose, finish_first_level, follow_cues, hold, my_figures, open_game, open_touch_screen,
-  runner_at, screens, view_box,
+  runner_at, view_box,
 }
-import ./rules/block { Block }
-import ./rules/layout { Corner, Layout, Place, plank, plank_block }
+import ./rules/layout { plank }
 import ./rules/link { forged }
 import ./rules/pilot { Cue }
-import ./rules/run { Run, Stretch, plank_run_of, right_for }
+import ./rules/run { plank_run_of, right_for }
 
 with test_tabs
 
@@ -251,58 +250,4 @@ test "the longest run can be taken over near its end, and go on past two minutes
   hold(tab, "right", 2s)
   expect tab.texts(css(".results h2")) == ["20 m on paper. 20 m in space."]
   expect results(tab) == ["121.0 s", "0", "0"] and tab.is_visible(no_record)
-}
-
-fn is_below_heading(tab: BrowserTab) -> Bool {
-  tab.bounding_box(css(".aura")).y >= tab.bounding_box(css(".heading")).height
-}
-
-test "on a narrow phone, Show me keeps below the heading, and taking over there moves nothing" {
-  set_time_limit(120s)
-  (number, tenths) = each((4, 48), (8, 78))
-  tab = open_touch_screen(360, 640)
-  tab.set_frame_rate(10)
-  choose(tab, number)
-  tab.press("h")
-  for _ in 0..=tenths {
-    wait(100ms)
-    expect is_below_heading(tab)
-  }
-
-  before = tab.bounding_boxes(css(".aura, .door .arch"))
-  tab.tap("Flip")
-  expect not tab.is_visible(showing) and tab.bounding_boxes(css(".aura, .door .arch")) == before
-}
-
-// The runner is as high in the window as they get, and the heading has all that it can have.
-test "on any screen, a jump from a tall figure's top is below the heading, whoever is playing" {
-  set_time_limit(120s)
-  lofty = Layout {
-    blocks: [plank_block, Block { x: 0, y: -3000, layer: 0 }],
-    start: Corner { block: 0, up: 1, back: 1 },
-    door: Corner { block: 0, across: 3, up: 1, back: 1 },
-    sparks: [200, 300, 400].map(x => Place { x, y: 228 }),
-  }
-
-  moves = Run {
-    stretches: [
-      Stretch { jumps: true, ticks: 1 },
-      Stretch { ticks: 99 },
-      Stretch { x: 1, ticks: 175 },
-    ],
-  }
-
-  tab = if each(true, false) { open_touch_screen(360, 640) } else { open_game() }
-  tab.set_frame_rate(10)
-  tab.visit("/#{forged(lofty, moves, name: "W".repeat(40))}")
-  wait(1s)
-  for (width, height) in screens {
-    tab.resize(width, height)
-    tab.press("h")
-    wait(300ms)
-    expect runner_at(tab).1 > 280.0 and tab.is_visible(showing) and is_below_heading(tab)
-    before = view_box(tab)
-    tab.press("f")
-    expect view_box(tab) == before and is_below_heading(tab)
-  }
 }

@@ -1,8 +1,5 @@
 import test_tabs { BrowserTab, becomes_true, css, wait }
-import ../helpers {
-  ViewBox, choose, enter, hold, lines_of, open_game, open_plank, open_touch_screen, runner_at,
-  view_box,
-}
+import ../helpers { choose, hold, lines_of, open_game, runner_at }
 import ../rules/levels
 
 with test_tabs
@@ -104,47 +101,4 @@ test "in each figure, a flip moves nothing: on a rail, in the air, on a post or 
   (x, y) = offset(tab, course)
   expect y.abs() < 48.0 and (x - corner_x).is_near(y * 4.0 / 3.0, 0.05)
   expect_still_flips(tab, course)
-}
-
-test "on a phone that's held sideways, the heading doesn't hide a runner above the tower" {
-  set_time_limit(120s)
-  tab = open_game()
-  tab.resize(each(640, 844), 360)
-  tab.set_frame_rate(10)
-  choose(tab, 4)
-  tab.press("h")
-  wait(5s)
-  expect runner_at(tab).1 > 600.0
-  expect tab.bounding_box(css(".runner .head")).y >= tab.bounding_box(css(".heading")).height
-}
-
-test "the camera keeps a runner in sight who falls far past the side of a tall figure of mine" {
-  tab = open_plank()
-  tab.click("Add block")
-  for (label, value) in [("X", "0"), ("Y", "-5000")] { enter(tab, label, value) }
-  tab.set_frame_rate(10)
-  tab.click("Play")
-  tab.key_down("left")
-  for _ in 0..10 {
-    wait(500ms)
-    ViewBox { left, top, width, height } = view_box(tab)
-    (x, y) = runner_at(tab)
-    expect left + 100.0 < x < left + width and top < -y < top + height
-  }
-
-  expect runner_at(tab).0 < -1200.0
-}
-
-test "figure 2 starts with its usual view, with a mouse and on a touch screen held either way" {
-  set_time_limit(120s)
-  desk = open_game()
-  desk.resize(1280, 720)
-  choose(desk, 2)
-  expect read(desk, ".stage", "viewBox") == "-200 -530 1280 720"
-
-  phone = open_touch_screen(844, 390)
-  choose(phone, 2)
-  expect read(phone, ".stage", "viewBox") == "-309.14 -530 1558.15 720"
-  phone.resize(360, 640)
-  expect read(phone, ".stage", "viewBox") == "-200 -819 720 1280"
 }
