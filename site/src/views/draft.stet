@@ -4,7 +4,7 @@ import extra/zoomable/buttons { Buttons }
 import ../drawing/lens
 import ../drawing/parts { foot_of, middle_of, points_of, start_footing }
 import ../drawing/pen { Spot, path_of_beams, path_through, spot_of, translate }
-import ../drawing/sheets { stack }
+import ../drawing/sheets { Viewpoint }
 import ../drawing/shot { Extent }
 import ../game
 import ../pointing
@@ -105,19 +105,16 @@ fn places_path(built: Layout, fixture: Fixture) -> Text {
 view Scene(built: Layout) {
   live is_flipped = workshop.reading == :from_below
   live beams = built.beams().map(beam => if @is_flipped { beam.flipped() } else { beam })
-  live layers = stack(@beams)
-  live viewpoint = if workshop.selected is some(part) and part is not :spark(_) {
+  live seen_from = if workshop.selected is some(part) and part is not :spark(_) {
     part
   } else {
     Part.fixture(:start)
   }
 
   live depth =
-    points_of(built, @viewpoint).first().map(it => workshop.reading.convert(it).depth) else 0
+    points_of(built, @seen_from).first().map(it => workshop.reading.convert(it).depth) else 0
 
-  for sheet in @layers key (sheet.nearest, sheet.farthest) {
-    <Wires sheet={sheet} scaffold={@beams} tone={sheet.tone(@depth)}/>
-  }
+  <Wires scaffold={@beams} viewpoint={Viewpoint { depth: @depth }}/>
   <Shading blocks={built.blocks} reading={workshop.reading}/>
   if built.door is some(at) { <Door at={built.point_at(at)}/> }
   for i, spark in built.sparks key i { <Spark at={spark.point()} is_found={false}/> }

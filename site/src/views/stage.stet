@@ -5,7 +5,7 @@ import ../drawing/frame { Frame }
 import ../drawing/pen { path_of_beams, path_through, spot_of, translate }
 import ../drawing/pose { Pose }
 import ../drawing/shapes { arch_path, glow_center, glow_radius, spark_path }
-import ../drawing/sheets { Sheet, Tone, junction_near, stack }
+import ../drawing/sheets { Sheets, Tone, Viewpoint, arrow_path, corner_path }
 import ../rules/attempt { Attempt }
 import ../rules/block { Block }
 import ../rules/level { Level }
@@ -16,10 +16,8 @@ import ../rules/trail { Trail }
 pub view Stage(played: Attempt, frame: Frame, is_own: Bool) {
   live course = played.level
   live beams = played.beams
-  live layers = stack(@beams)
   live feet = played.runner.point()
-  live junction = junction_near(played.runner.stance)
-  live crossers = @junction.map(it => it.crossers(@beams)) else Map()
+  live viewpoint = Viewpoint.of(played.runner.stance)
   live bounds = @course.bounds()
 
   <svg
@@ -30,9 +28,7 @@ pub view Stage(played: Attempt, frame: Frame, is_own: Bool) {
   >
     <Paper course={@course}/>
     <Footprints route={played.route}/>
-    for sheet in @layers key (sheet.nearest, sheet.farthest) {
-      <Wires sheet={sheet} scaffold={@beams} tone={sheet.tone(@feet.depth)} crossers={@crossers}/>
-    }
+    <Wires scaffold={@beams} viewpoint={@viewpoint}/>
     <Shading blocks={@course.blocks} reading={played.reading}/>
     <Door at={@course.door}/>
     for i, spark in @course.sparks key (i, spark.x, spark.y) {
@@ -71,24 +67,22 @@ pub view Shading(blocks: [Block], reading: Reading) {
   }
 }
 
-pub view Wires(sheet: Sheet, scaffold: [Beam], tone: Tone, crossers: Map<Beam, Tone> = Map()) {
-  live gaps = sheet.gap_path(scaffold)
-  live rest = sheet.part(crossers, none)
+pub view Wires(scaffold: [Beam], viewpoint: Viewpoint) {
+  live sheets = Sheets(scaffold)
+  live coats = @sheets.coats(viewpoint)
 
-  <Strokes sheet={@rest} tone={tone} gaps={@gaps}/>
-  for own_tone in [Tone.behind, Tone.in_front] {
-    part = sheet.part(crossers, own_tone)
-    if not part.beams.is_empty() { <Strokes sheet={part} tone={own_tone} gaps=""/> }
+  for coat in @coats {
+    <Strokes beams={coat.beams} tone={coat.tone} gaps={coat.gaps}/>
   }
 }
 
 // The gap is a wide stroke in the color of the paper, which breaks the lines that pass behind.
-view Strokes(sheet: Sheet, tone: Tone, gaps: Str) {
+view Strokes(beams: [Beam], tone: Tone, gaps: Str) {
   <g class="wires {tone.name}">
     <path class="gap" d={gaps}/>
-    <path class="beams" d={path_of_beams(sheet.beams)}/>
-    <path class="corners" d={sheet.corner_path()}/>
-    <path class="arrows" d={sheet.arrow_path()}/>
+    <path class="beams" d={path_of_beams(beams)}/>
+    <path class="corners" d={corner_path(beams)}/>
+    <path class="arrows" d={arrow_path(beams)}/>
   </g>
 }
 
