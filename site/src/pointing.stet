@@ -62,7 +62,7 @@ pub fn drag(spot: Spot, slack: F64) -> Bool {
     return true
   }
 
-  workshop.refuse("")
+  workshop.clear_refusal()
   @grip = Grip { ..now, latest: (change, after) }
   true
 }
@@ -70,11 +70,7 @@ pub fn drag(spot: Spot, slack: F64) -> Bool {
 pub fn drop() {
   latest = @held?.latest
   let_go()
-
-  // A drag that went past a limit stops short of it, and the reason stays.
-  reason = workshop.refusal
-  workshop.change((latest else return).0)
-  workshop.refuse(reason)
+  if latest is some((change, _)) { workshop.finish_drag(change) }
 }
 
 pub fn let_go() { @grip = none }

@@ -87,7 +87,7 @@ fn look(key: KeyEvent) -> Bool {
   extent = workshop.shot.extent
   motion = gestures.key(KeyEvent { ..key, target_is_self: true }, extent.width, extent.height)
     else return false
-  if key.key == "0" { workshop.zoom(0.0) } else { workshop.look(motion, extent) }
+  if key.key == "0" { workshop.show_all() } else { workshop.look(motion, extent) }
   true
 }
 

@@ -1,5 +1,7 @@
 import test_tabs { BrowserTab, css, wait }
-import ./helpers { hold, open_game, open_plank, parts_listed, press_all, runner_at, view_box }
+import ./helpers {
+  ViewBox, hold, open_game, open_plank, parts_listed, press_all, runner_at, view_box,
+}
 
 with test_tabs
 
@@ -46,6 +48,22 @@ test "with nothing selected the arrows pan, and + and 0 zoom" {
   expect view_box(tab).left > before.left and view_box(tab).width < before.width
   tab.press("0")
   expect view_box(tab) == before and parts_listed(tab) == parts
+}
+
+test "the buttons zoom about the middle, and show the whole figure again" {
+  tab = open_plank()
+  tab.press("0")
+  whole = view_box(tab)
+  tab.click("Zoom in")
+  expect view_box(tab) == ViewBox {
+    left: whole.left + whole.width / 4.0,
+    top: whole.top + whole.height / 4.0,
+    width: whole.width / 2.0,
+    height: whole.height / 2.0,
+  }
+
+  tab.click("Show all")
+  expect view_box(tab) == whole
 }
 
 test "typing a name sets off no command" {

@@ -24,8 +24,10 @@ var id = ""
 pub var versions = Versions(fresh("Untitled", Layout {}))
 pub var shot = lens.fitted([])
 pub var reading = Reading.from_above
-pub var refusal = ""
 var picked: Part? = none
+
+// Why the last thing that the player tried wasn't done. It's shown over the drawing.
+pub var refusal: Text? = none
 
 pub live built = pointing.preview else @versions.current.layout
 pub live flaws = flaws_of(@built)
@@ -56,7 +58,7 @@ pub fn open(opened_id: Str) {
   }
 
   @reading = :from_above
-  @refusal = ""
+  clear_refusal()
   pointing.let_go()
   game.leave_for_workshop(opened_id)
 }
@@ -74,66 +76,72 @@ task follow_shelf {
 }
 
 fn keep() {
-  @refusal = ""
   if shelf.get(@id) != @versions.current { shelf.change(@id, it => it = copy @versions.current) }
 }
 
-// Returns false if the change is refused.
-fn revise(make_change: fn(edit Figure) fails Refusal) -> ignorable Bool {
+fn revise(make_change: fn(edit Figure) fails Refusal) {
   var revised = @versions.current
-  make_change(edit revised) catch why {
-    refuse(why.reason)
-    return false
-  }
-
+  make_change(edit revised)
   @versions.follow(revised)
   keep()
-  true
 }
 
 pub fn refuse(why: Str) { @refusal = why }
 
+pub fn clear_refusal() { @refusal = none }
+
 task forget_refusal {
+  run while @refusal is not none
   restart on @refusal
 
-  if @refusal == "" { return }
   await sleep(6s)
-  @refusal = ""
+  clear_refusal()
 }
 
 // A click on Play enters the name too, so the reason for refusing one has to outlast the workshop.
 pub fn rename(name: Str) {
-  if revise(it => it.rename(name)) { return }
-  toasts.show(@refusal, kind: :warning)
-  @refusal = ""
+  clear_refusal()
+  revise(it => it.rename(name)) catch why { toasts.show(why.reason, kind: :warning) }
 }
 
-pub fn change(wanted: Change) -> ignorable Bool { revise(it => it.change(wanted)) }
+// Returns false if the change is refused.
+pub fn change(wanted: Change) -> ignorable Bool {
+  revise(it => it.change(wanted)) catch why {
+    refuse(why.reason)
+    return false
+  }
+
+  clear_refusal()
+  true
+}
+
+// A drag that went past a limit ends with the last change that was allowed, and the refusal stays.
+pub fn finish_drag(allowed: Change) {
+  revise(it => it.change(allowed)) catch _ { panic("a change that was allowed is refused") }
+}
 
 pub fn undo() {
+  clear_refusal()
   @versions.undo()
   keep()
 }
 
 pub fn redo() {
+  clear_refusal()
   @versions.redo()
   keep()
 }
 
 pub fn flip() { @reading = @reading.other() }
 
-fn show_all() {
+pub fn show_all() {
   points = all_points_of(@built)
   @shot = lens.fitted(if points.is_empty() { first_room } else { points })
 }
 
 pub fn look(motion: Motion, drawing: Extent) { @shot = lens.following(@shot, drawing, motion) }
 
-// A scale of 0 shows the whole figure.
-pub fn zoom(scale: F64) {
-  if scale == 0.0 { return show_all() }
-  look(Motion { x: 0.5, y: 0.5, scale }, Extent { width: 1.0, height: 1.0 })
-}
+pub fn zoom(scale: F64) { @shot = lens.zoomed(@shot, scale) }
 
 pub fn show(points: [Point]) { @shot = lens.showing(@shot, points) }
 

@@ -208,6 +208,14 @@ test "the reason for a refusal outlasts the click that entered the change" {
     and tab.texts(css(".caption")) == ["Plank"]
 }
 
+test "a refused name is told in a toast, and takes the place of an earlier refusal" {
+  tab = open_plank()
+  enter(tab, "Across", "4")
+  expect refusal_shown(tab) == "The door has to be at one of a block's corners."
+  enter(tab, "Name", "")
+  expect refusal_shown(tab) == "" and tab.has_text(css(".toast"), "A name has 1 to 40 characters.")
+}
+
 test "the workshop says when a change couldn't be kept, and keeps it once it can" {
   tab = open_plank()
   expect tab.has_text(css(".tally"), "Kept in this browser.")

@@ -53,10 +53,15 @@ pub fn spot_under(shot: Shot, drawing: Extent, x: F64, y: F64) -> Spot {
   shot.center.moved((x - drawing.width / 2.0) * scale, (y - drawing.height / 2.0) * scale)
 }
 
+// Zooms about the shot's middle. A scale of 2 makes everything twice as large.
+pub fn zoomed(shot: Shot, scale: F64) -> Shot {
+  shot_at(shot.center, (shot.extent.width / scale).clamp(least_width, most_width))
+}
+
 // Pans and zooms, so that what was under a gesture stays under it.
 pub fn following(shot: Shot, drawing: Extent, motion: Motion) -> Shot {
   held = spot_under(shot, drawing, motion.x - motion.dx, motion.y - motion.dy)
-  zoomed = shot_at(shot.center, (shot.extent.width / motion.scale).clamp(least_width, most_width))
-  now_under = spot_under(zoomed, drawing, motion.x, motion.y)
-  Shot { ..zoomed, center: zoomed.center.moved(held.x - now_under.x, held.y - now_under.y) }
+  scaled = zoomed(shot, motion.scale)
+  now_under = spot_under(scaled, drawing, motion.x, motion.y)
+  Shot { ..scaled, center: scaled.center.moved(held.x - now_under.x, held.y - now_under.y) }
 }

@@ -16,6 +16,9 @@ import ../rules/space { Point }
 import ../workshop
 import ./stage { Body, Dots, Door, Shading, Spark, Wires }
 
+// What zoomable's third button sends in place of a scale.
+const show_all_button = 0.0
+
 pub view Draft() {
   var pointers = Pointers()
 
@@ -81,7 +84,7 @@ pub view Draft() {
   <Buttons
     can_zoom_in={workshop.shot.extent.width > lens.least_width}
     can_zoom_out={workshop.shot.extent.width < lens.most_width}
-    on.zoom={workshop.zoom(value)}
+    on.zoom={if value == show_all_button { workshop.show_all() } else { workshop.zoom(value) }}
   />
 }
 

@@ -44,7 +44,7 @@ pub view Workshop() {
     <div class="easel">
       <Draft/>
       if workshop.built.blocks.is_empty() { <p class="invitation">"Add a block to begin."</p> }
-      <p class="refusal" role="alert">{workshop.refusal}</p>
+      <p class="refusal" role="alert">{workshop.refusal else ""}</p>
     </div>
     <aside aria-label="Parts">
       <div class="additions">
