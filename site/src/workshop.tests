@@ -128,6 +128,9 @@ test "a spark at the doorway is a flaw, and so is a door that has gone until Und
     expect flaws_named(tab).join("")
       == if is_flaw { "Spark 1 can be found from the doorway." } else { "" }
     expect tab.is_visible(css(".doorway")) == is_flaw
+    if is_flaw {
+      expect tab.attribute(css(".doorway"), "d") == "M-60 42H60V-106H-60Z"
+    }
   }
 
   tab.type("Selected", "Block 1 at (0, 0)")

@@ -33,6 +33,11 @@ pub fn path_through(spots: [Spot]) -> Text {
   if spots.is_empty() { "" } else { "M" + spots.map(spot => spot.pair()).join("L") }
 }
 
+// A dot is a line that's too short to see, so that its round caps are all that shows. That puts any
+// number of dots in one path, and sizes them by the stroke's width, which needn't scale with a
+// zoom. The line has a little length so as not to rely on a browser capping one that has none.
+pub fn path_of_dots(spots: [Spot]) -> Text { spots.map(spot => "M{spot.pair()}h0.01").join("") }
+
 pub fn path_of_beams(beams: [Beam]) -> Text {
   beams.map(beam => path_through([spot_of(beam.start), spot_of(beam.end())])).join("")
 }

@@ -4,7 +4,7 @@ import ../rules/crossing { Crossing, clearance, find_crossing }
 import ../rules/footing { Footing }
 import ../rules/runner { Stance }
 import ../rules/space { Axis, Beam, Point }
-import ./pen { path_through, spot_of }
+import ./pen { path_of_dots, path_through, spot_of }
 
 const gap_reach = 300
 
@@ -125,7 +125,7 @@ fn gap_path(beams: [Beam], scaffold: [Beam]) -> Text {
 // A dot for each corner. Ramps have none, since they end in the sheets on either side.
 pub fn corner_path(beams: [Beam]) -> Text {
   posts = beams.filter(beam => beam.axis == :post)
-  posts.map(post => "M{spot_of(post.start).pair()}h0M{spot_of(post.end()).pair()}h0").join("")
+  path_of_dots(posts.flat_map(post => [spot_of(post.start), spot_of(post.end())]))
 }
 
 // An arrowhead in the middle of each ramp, which points downhill.

@@ -9,9 +9,9 @@ import ./trail { Trail, lands_at_another_depth }
 pub const ticks_per_second = 120
 
 pub const first_step = 720
-const touching_distance = 30 * units_per_pixel
-const waist_height = 18 * units_per_pixel
-const door_height = 58 * units_per_pixel
+pub const touching_distance = 30 * units_per_pixel
+pub const waist_height = 18 * units_per_pixel
+pub const door_height = 58 * units_per_pixel
 const longest_drop = 280 * units_per_pixel
 
 // After a fall, the runner waits for a moment, so that the player can find them again.

@@ -1,9 +1,11 @@
 // What keeps a layout from being played.
-import ./attempt { is_in_doorway, is_touching, is_within_reach }
+import ./attempt {
+  door_height, is_in_doorway, is_touching, is_within_reach, touching_distance, waist_height,
+}
 import ./block { is_as_built }
 import ./crossing { Crossing, find_crossing, touch_at }
 import ./layout { Fixture, Layout }
-import ./space { Beam, Point, units_per_pixel }
+import ./space { Beam, Point }
 
 // `touching` has a point for each place where two beams touch. A spark goes by its index.
 pub type Flaw = missing(Fixture) | touching(List<Point>) | spark_at_door(Int)
@@ -115,11 +117,8 @@ fn is_found_from_doorway(spark: Point, sill: Point) -> Bool {
   // Of the places in the doorway, this is the nearest to the spark.
   feet = Point {
     ..sill,
-    x: spark.x.clamp(sill.x - 30 * units_per_pixel, sill.x + 30 * units_per_pixel),
-    y: (spark.y - 18 * units_per_pixel).clamp(
-      sill.y - 30 * units_per_pixel,
-      sill.y + 58 * units_per_pixel,
-    ),
+    x: spark.x.clamp(sill.x - touching_distance, sill.x + touching_distance),
+    y: (spark.y - waist_height).clamp(sill.y - touching_distance, sill.y + door_height),
   }
 
   is_touching(feet, spark)

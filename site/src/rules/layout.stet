@@ -3,7 +3,7 @@ import ./block { Block, is_as_built }
 import ./level { Level }
 import ./space { Beam, Point, units_per_pixel }
 
-const most_cubes = 60
+pub const most_cubes = 60
 const most_sparks = 3
 const farthest_layer = 20
 pub const farthest_pixel = 5000
@@ -86,7 +86,8 @@ pub fn Layout.beams(self) -> List<Beam> {
 
 pub fn Layout.cube_count(self) -> Int { @blocks.sum(it => it.wide * it.high * it.deep) }
 
-// The limits, in the ticket's own numbers.
+// The limits, as README.md gives them. It has its own numbers, so that it can catch a slip in the
+// constants above.
 pub spec fn Layout.keeps_limits(self) -> Bool {
   (every it in @blocks {
     it.wide >= 1

@@ -3,11 +3,14 @@ import extra/gestures { Pointers }
 import extra/zoomable/buttons { Buttons }
 import ../drawing/lens
 import ../drawing/parts { foot_of, middle_of, points_of, start_footing }
-import ../drawing/pen { Spot, path_of_beams, path_through, spot_of, translate }
+import ../drawing/pen {
+  Spot, path_of_beams, path_of_dots, path_through, pixels, spot_of, translate,
+}
 import ../drawing/sheets { Viewpoint }
 import ../drawing/shot { Extent }
 import ../game
 import ../pointing
+import ../rules/attempt { door_height, touching_distance, waist_height }
 import ../rules/changes { Part }
 import ../rules/flaws { Flaw }
 import ../rules/layout { Fixture, Layout }
@@ -76,8 +79,8 @@ pub view Draft() {
     for handle in pointing.handles key handle.measure {
       <g class="handle {handle.measure.name}">
         <path class="stalk" d={path_through([handle.root, handle.knob])}/>
-        <path class="rim" d="M{handle.knob.pair()}h0.01"/>
-        <path class="knob" d="M{handle.knob.pair()}h0.01"/>
+        <path class="rim" d={path_of_dots([handle.knob])}/>
+        <path class="knob" d={path_of_dots([handle.knob])}/>
       </g>
     }
   </svg>
@@ -146,12 +149,18 @@ view FlawMark(built: Layout, flaw: Flaw) {
     :spark_at_door(index) => {
       <path class="flaw" d={dots_at([built.sparks[index].point()])}/>
       if built.door is some(at) {
-        <path class="doorway" transform={translate(built.point_at(at))} d="M-60 42H60V-106H-60Z"/>
+        <path class="doorway" transform={translate(built.point_at(at))} d={doorway_path()}/>
       }
     }
   }
 }
 
-fn dots_at(points: [Point]) -> Text {
-  points.map(point => "M{spot_of(point).pair()}h0.01").join("")
+// The box around the door's sill in which a spark can be found from the doorway.
+fn doorway_path() -> Text {
+  across = pixels(2 * touching_distance)
+  below = pixels(2 * touching_distance - waist_height)
+  above = pixels(door_height + waist_height + touching_distance)
+  "M{-across} {below}H{across}V{-above}H{-across}Z"
 }
+
+fn dots_at(points: [Point]) -> Text { path_of_dots(points.map(spot_of)) }

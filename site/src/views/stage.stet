@@ -2,7 +2,7 @@
 import ../drawing/camera { shot_of_runner }
 import ../drawing/faces { visible_faces }
 import ../drawing/frame { Frame }
-import ../drawing/pen { path_of_beams, path_through, spot_of, translate }
+import ../drawing/pen { Spot, path_of_beams, path_of_dots, path_through, spot_of, translate }
 import ../drawing/pose { Pose }
 import ../drawing/shapes { arch_path, glow_center, glow_radius, spark_path }
 import ../drawing/sheets { Sheets, Tone, Viewpoint, arrow_path, corner_path }
@@ -57,7 +57,7 @@ view Paper(course: Level) {
 view Footprints(route: Trail) {
   live marks = route.latest(48).marks
 
-  <path class="footprints" d={@marks.map(mark => "M{spot_of(mark.at).pair()}h0").join("")}/>
+  <path class="footprints" d={path_of_dots(@marks.map(mark => spot_of(mark.at)))}/>
 }
 
 // This goes over the wires, so that it tints their gaps too.
@@ -86,11 +86,15 @@ view Strokes(beams: [Beam], tone: Tone, gaps: Str) {
   </g>
 }
 
+const stars = [(-8.0, -40.0), (7.0, -31.0), (-4.0, -17.0), (9.0, -45.0), (10.0, -11.0)].map(
+  ((x, y)) => Spot { x, y }
+)
+
 pub view Door(at: Point) {
   <g class="door" transform={translate(at)}>
     <circle class="beacon" cy="-28" r="56"/>
     <path class="arch" d={arch_path()}/>
-    <path class="stars" d="M-8 -40h0M7 -31h0M-4 -17h0M9 -45h0M10 -11h0"/>
+    <path class="stars" d={path_of_dots(stars)}/>
   </g>
 }
 

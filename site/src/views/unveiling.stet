@@ -4,7 +4,7 @@ import extra/gestures { Motion, Pointers }
 import ../drawing/camera { shot_of_runner }
 import ../drawing/faces { visible_faces }
 import ../drawing/frame { Frame }
-import ../drawing/pen { Spot, path_through }
+import ../drawing/pen { Spot, path_of_dots, path_through }
 import ../drawing/turntable { Angle, Turntable, shot_above_results }
 import ../rules/attempt { Attempt }
 import ../rules/level { Level }
@@ -97,7 +97,7 @@ pub view Unveiling(played: Attempt, frame: Frame) {
       solid={@solid}
       angle={@angle}
     />
-    <path class="bead" d="M{@bead.pair()}h0.01"/>
+    <path class="bead" d={path_of_dots([@bead])}/>
     <g
       class="labels"
       font-size={@wide_shot.extent.height * 20.0 / frame.extent.height}
@@ -110,7 +110,7 @@ pub view Unveiling(played: Attempt, frame: Frame) {
 }
 
 view Label(text: Str, at: Spot) {
-  <path class="terminus" d="M{at.pair()}h0.01"/>
+  <path class="terminus" d={path_of_dots([at])}/>
   <text x={at.x} y={at.y} dy="-0.8em">{text}</text>
 }
 

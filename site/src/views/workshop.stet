@@ -1,5 +1,6 @@
 // The workshop's screen: its bar, its drawing and its side panel.
 import icons { Drawing, Icon }
+import ../rules/layout { most_cubes }
 import ../shelf
 import ../tools { Tool }
 import ../workshop
@@ -66,7 +67,7 @@ pub view Workshop() {
       <Selection/>
       <Verdict/>
       <p class="tally">
-        "{workshop.built.cube_count()} of 60 cubes. "
+        "{workshop.built.cube_count()} of {most_cubes} cubes. "
         if shelf.has_failed {
           <strong>"Your changes couldn't be kept in this browser."</strong>
         } else {
