@@ -1,7 +1,7 @@
 import test_tabs { BrowserTab, becomes_true, css, open_tab, wait }
 import ./helpers {
   build_plank, enter, finish_first_level, follow_cues, hold, my_figures, open_game, open_plank,
-  run_right, runner_at,
+  press_all, run_right, runner_at,
 }
 import ./rules/block { Block }
 import ./rules/layout { Layout, Place, plank, plank_block }
@@ -53,6 +53,31 @@ test "Plank's link starts it in a fresh browser, with its Show me but no record,
   expect runner_at(friend) == (30.0, 0.0)
   friend.close()
   expect my_figures(open_elsewhere(plank_link)) == [("Plank", "Not finished")]
+}
+
+test "README.md's example builds, finishes and shares a figure" {
+  tab = open_game()
+  tab.set_frame_rate(10)
+  tab.press("l")
+  tab.click("New figure")
+  for keys in ["b x x s", "d"] {
+    press_all(tab, keys)
+    tab.click("Increase Back")
+  }
+
+  expect tab.is_visible("No flaws.")
+  tab.press("p")
+  tab.key_down("right")
+  wait(1s)
+  expect tab.is_visible("Flip!")
+  tab.press("f")
+  results = shown_results(tab)
+  expect results[0] == "20 m on paper. 20 m in space."
+  tab.key_up("right")
+  wait(2s)
+  friend = open_elsewhere(shared_link(tab))
+  friend.press("h")
+  expect shown_results(friend) == results
 }
 
 test "a name comes through a link as it was typed" {
