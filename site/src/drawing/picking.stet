@@ -80,13 +80,13 @@ pub fn tapped(
     // 2. So does a near miss, unless it's nearer to a dot.
     dot = dot_near(built, fixture, spot, slack)
     if others.first_where(it => is_near(built, it, spot, slack)) is some(part) {
-      is_nearer_dot = dot is some(Dot { gap, .. }) and gap < gap_to(built, part, spot)
+      is_nearer_dot = dot is some(GoldDot { gap, .. }) and gap < gap_to(built, part, spot)
       if not is_nearer_dot { return :select(part) }
     }
 
     // 3. A tap near a dot moves the fixture there, unless it's on the fixture and nearer its
     //    middle.
-    if dot is some(Dot { corner, gap }) {
+    if dot is some(GoldDot { corner, gap }) {
       is_on_itself = is_drawn_at(built, own, spot) and gap_to(built, own, spot) < gap
       if not is_on_itself { return :put(fixture, corner) }
     }
@@ -96,14 +96,14 @@ pub fn tapped(
   :select(next_after(under, if is_repeat or under.first() == selected { selected } else { none }))
 }
 
-// A gold dot, with how far the tap is from it.
-data Dot { corner: Corner, gap: F64 }
+// A place where the fixture could go, with how far the tap is from it.
+data GoldDot { corner: Corner, gap: F64 }
 
 // The dot that a tap could send the fixture to, if that's not where it is. Of several that are
 // drawn at one place, it's the next in depth.
-fn dot_near(built: Layout, fixture: Fixture, spot: Spot, slack: F64) -> Dot? {
+fn dot_near(built: Layout, fixture: Fixture, spot: Spot, slack: F64) -> GoldDot? {
   own = built.corner_of(fixture)
   corner = try next_after(corners_nearest(built, fixture, spot), own)
   gap = spot_of(foot_of(built, fixture, corner)).distance(spot)
-  if gap <= slack and corner != own { Dot { corner, gap } } else { none }
+  if gap <= slack and corner != own { GoldDot { corner, gap } } else { none }
 }

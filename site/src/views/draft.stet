@@ -17,7 +17,7 @@ import ../rules/layout { Fixture, Layout }
 import ../rules/runner { Runner }
 import ../rules/space { Point }
 import ../workshop
-import ./stage { Body, Dots, Door, Shading, Spark, Wires }
+import ./stage { Body, DottedPaper, Door, Shading, Spark, Wires }
 
 // What zoomable's third button sends in place of a scale.
 const show_all_button = 0.0
@@ -69,7 +69,7 @@ pub view Draft() {
     }
     on.wheel.prevent={workshop.look(gestures.wheel(event, always_zooms: true), extent_of(event))}
   >
-    <Dots/>
+    <DottedPaper/>
     if workshop.selected is some(part) { <Halo built={workshop.built} part={part}/> }
     <Scene built={workshop.built}/>
     for i, flaw in workshop.flaws key i { <FlawMark built={workshop.built} flaw={flaw}/> }

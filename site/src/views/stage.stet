@@ -39,7 +39,7 @@ pub view Stage(played: Attempt, frame: Frame, is_own: Bool) {
 }
 
 // These reach past the farthest block that the limits allow.
-pub view Dots() {
+pub view DottedPaper() {
   <pattern id="dots" width="32" height="32" patternUnits="userSpaceOnUse">
     <circle class="dot" cx="16" cy="16" r="1"/>
   </pattern>
@@ -47,7 +47,7 @@ pub view Dots() {
 }
 
 view Paper(course: Level) {
-  <Dots/>
+  <DottedPaper/>
   for i, note in course.notes key i {
     <text class="note" x={note.x} y={-note.y}>{note.text}</text>
   }
